@@ -1,0 +1,49 @@
+// Who is calling, and which rows they may reach. A statement takes each table from one of these
+// functions, and the library adds the owner's condition, so a handler can't forget it.
+
+import keys
+import sql { Row }
+import server/auth
+import server/http { Staff }
+import server/tables
+
+// ## Callers
+
+// In order of rank, since the library knows a role by its number.
+pub type Role = manager | admin
+
+pub type Admin = Staff<Text>
+
+// The first migration adds a manager's row for the admin, who may run facilities too.
+const admin_id: Str = "1"
+
+data TokenOwner is Row { id: Int }
+
+// The admin's token is a setting. Every other is stored, as its hash.
+pub fn sign_in(request: http.SignInRequest, admin_token: keys.Key) -> auth.SignIn<Text> {
+  proof = auth.verify_key("ADMIN_TOKEN", request.bearer(), admin_token) catch e {
+    return auth.key_unavailable(e)
+  }
+
+  if proof is not none {
+    return auth.by_proof_lookup(proof, _ => :found(copy admin_id, Int(Role.admin)))
+  }
+
+  auth.by_hash(request.bearer(), hash => {
+    owner = Managers.whole().find_by_token<TokenOwner>("token_hash", hash) else return :unknown
+    :found("{owner.id}", Int(Role.manager))
+  })
+}
+
+// ## Tables
+
+pub type Managers {}
+
+Managers is tables.OfMember {
+  name = "manager"
+  member_column = "id"
+}
+
+pub fn managers(admin: Admin) -> sql.Writable<Managers, sql.Everyone> {
+  Managers.whole().for_staff(admin)
+}

@@ -1,0 +1,22 @@
+// Short ways to write the values that tests use.
+import ./items { Dimensions, Inches, Item, Quantity, Strength }
+import ./openings { Door, Elevator, Opening }
+
+pub fn size(width: Inches, depth: Inches, height: Inches) -> Dimensions {
+  Dimensions { width, depth, height }
+}
+
+pub fn item(
+  measures: Dimensions,
+  quantity: Quantity = 1,
+  upright: Bool = false,
+  strength: Strength = :bears_weight,
+) -> Item {
+  Item { name: "thing", size: measures, upright, strength, quantity }
+}
+
+pub fn door(width: Inches, height: Inches) -> Opening { :door(Door { width, height }) }
+
+pub fn elevator(width: Inches, height: Inches, cab: Dimensions) -> Opening {
+  :elevator(Elevator { door: Door { width, height }, cab })
+}

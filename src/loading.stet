@@ -1,0 +1,83 @@
+// Fills a unit one piece at a time, in rows that run from left to right and start at the back wall.
+// The top of a piece that bears weight is filled in the same way, before its row goes on.
+import ./items { Dimensions, Inches, Item, is_allowed_orientation }
+import ./layouts { Block, Placement, is_inside, is_sound, is_supported, shares_floor, spares }
+
+// An empty block that reaches the ceiling. A piece that goes in one starts a row as deep as itself,
+// unless the space is the rest of a row already.
+pub data Space { block: Block, is_row: Bool = false }
+
+// The spaces are in the order in which they should be filled.
+pub type Loading {
+  pub readonly room: Dimensions,
+  pub readonly placements: List<Placement>,
+  pub readonly spaces: List<Space>,
+}
+
+// Whether the pieces so far keep the rules, and would with another in any of the spaces.
+pub spec fn Loading.is_safe(self, items: [Item]) -> Bool {
+  is_sound(@placements, items, @room)
+    and are_apart(@spaces)
+    and every space in @spaces { is_usable(space.block, @placements, items, @room) }
+}
+
+spec fn is_usable(block: Block, placements: [Placement], items: [Item], room: Dimensions) -> Bool {
+  is_inside(block, room)
+    and is_supported(block, placements)
+    and every piece in placements { spares(block, piece, items) }
+}
+
+spec fn are_apart(spaces: [Space]) -> Bool {
+  every j in 0..spaces.size {
+    every i in 0..j { not shares_floor(spaces[i].block, spaces[j].block) }
+  }
+}
+
+pub fn Loading.new(room: Dimensions) -> Loading {
+  whole = Space { block: Block { x: 0, y: 0, z: 0, size: room } }
+  Loading { room, placements: [], spaces: [whole] }
+}
+
+// Puts one piece of an item in the back left corner of the space at position `at`.
+pub fn Loading.place(edit self, items: [Item], item: Size, turned: Dimensions, at: Size) {
+  proved require @is_safe(items)
+  proved require item < items.size and is_allowed_orientation(items[item], turned)
+  proved require at < @spaces.size and turned.fits_in(@spaces[at].block.size)
+  claim @is_safe(items) and @room == old @room
+  claim @placements
+    == old @placements
+      + [Placement { item, block: Block { ..(old @spaces)[at].block, size: turned } }]
+
+  space = @spaces.remove(at)
+  piece = Block { ..space.block, size: turned }
+  @placements.push(Placement { item, block: piece })
+
+  // Each of these goes ahead of the one before it, so the top is filled first.
+  if space.in_front_of(piece) is some(rest) { @spaces.insert(at, rest) }
+  if space.right_of(piece) is some(rest) { @spaces.insert(at, rest) }
+  if items[item].strength is :bears_weight and space.above(piece) is some(rest) {
+    @spaces.insert(at, rest)
+  }
+}
+
+// ## What's left of a space, once a piece is in its corner
+
+fn Space.in_front_of(self, piece: Block) -> Space? {
+  depth = try Inches.of(@block.size.depth - piece.size.depth)
+  width = if @is_row { piece.size.width } else { @block.size.width }
+  Space {
+    block: Block { ..@block, y: piece.front(), size: Dimensions { ..@block.size, width, depth } },
+  }
+}
+
+fn Space.right_of(self, piece: Block) -> Space? {
+  width = try Inches.of(@block.size.width - piece.size.width)
+  depth = if @is_row { @block.size.depth } else { piece.size.depth }
+  size = Dimensions { ..@block.size, width, depth }
+  Space { block: Block { ..@block, x: piece.right(), size }, is_row: true }
+}
+
+fn Space.above(self, piece: Block) -> Space? {
+  height = try Inches.of(@block.size.height - piece.size.height)
+  Space { block: Block { ..piece, z: piece.top(), size: Dimensions { ..piece.size, height } } }
+}

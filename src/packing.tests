@@ -1,0 +1,79 @@
+import ./items { Strength }
+import ./samples { item, size }
+
+test "boxes fill a unit to the last inch, and one more is left over" {
+  expect pack([item(size(12, 12, 12), 400)], size(60, 120, 96)).is_complete()
+  expect pack([item(size(12, 12, 12), 401)], size(60, 120, 96)).left_over == [1]
+}
+
+test "boxes are turned the way that fits the most" {
+  expect pack([item(size(24, 20, 15), 48)], size(48, 80, 90)).is_complete()
+}
+
+test "fragile boxes only cover the floor" {
+  boxes = item(size(12, 12, 12), 30, strength: :fragile)
+  expect pack([boxes], size(60, 60, 96)).left_over == [5]
+}
+
+test "several fragile things share the top of a dresser, even if they're listed first" {
+  lamps = item(size(20, 20, 30), 3, upright: true, strength: :fragile)
+  dresser = item(size(60, 20, 30), upright: true)
+  packing = pack([lamps, dresser], size(60, 20, 60))
+  expect packing.placements.map(piece => (piece.item, piece.block.x, piece.block.z))
+    == [(1, 0, 0), (0, 0, 30), (0, 20, 30), (0, 40, 30)]
+}
+
+test "a large fragile item goes in first, if the sturdy ones would be in its way" {
+  sofa = item(size(84, 36, 32), upright: true, strength: :fragile)
+  chests = item(size(24, 24, 30), 3, upright: true)
+  expect pack([chests, sofa], size(60, 84, 40)).is_complete()
+}
+
+test "a tall item is laid down under a low ceiling, unless it must stay upright" {
+  expect pack([item(size(20, 20, 90))], size(60, 120, 84)).is_complete()
+  expect pack([item(size(20, 20, 90), upright: true)], size(60, 120, 84)).left_over == [1]
+}
+
+// Small sizes make pieces meet often, and let a test visit every cubic inch.
+type Side = Int where 1 <= it <= 5
+type Wall = Int where 1 <= it <= 12
+data Sample { sides: [Side; 3], quantity: Side, upright: Bool, strength: Strength }
+
+fn Sample.item(self) -> Item {
+  item(size(@sides[0], @sides[1], @sides[2]), @quantity, @upright, @strength)
+}
+
+fn sides(measures: Dimensions) -> List<Int> {
+  [Int(measures.width), measures.depth, measures.height].sorted()
+}
+
+test "every packing holds up, inch by inch" (samples: List<Sample>, walls: [Wall; 3]) {
+  belongings = samples.map(sample => sample.item())
+  packing = pack(belongings, size(walls[0], walls[1], walls[2]))
+  for at, listed in belongings {
+    placed = packing.placements.count(piece => piece.item == at)
+    expect placed + packing.left_over[at] == listed.quantity
+  }
+
+  var filled = Map<(Int, Int, Int), Strength>()
+  for piece in packing.placements {
+    (listed, block) = (belongings[piece.item], piece.block)
+    expect sides(block.size) == sides(listed.size)
+    expect not listed.upright or block.size.height == listed.size.height
+    for x in block.x..block.x + block.size.width {
+      for y in block.y..block.y + block.size.depth {
+        expect block.z == 0 or filled.get((x, y, block.z - 1)) == :bears_weight
+        for z in block.z..block.z + block.size.height {
+          expect x < walls[0] and y < walls[1] and z < walls[2] and not filled.has((x, y, z))
+          filled[(x, y, z)] = listed.strength
+        }
+      }
+    }
+  }
+}
+
+test "upright pieces fit a unit that has a square of floor for each" (samples: List<Sample>) {
+  belongings = samples.first_items(100).map(sample => Item { ..sample.item(), upright: true })
+  pieces = belongings.sum(listed => listed.quantity)
+  expect pack(belongings, size(5, max(5 * pieces, 1), 5)).is_complete()
+}

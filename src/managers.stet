@@ -1,6 +1,7 @@
-// The admin adds managers.
+// The admin adds managers, and hands out their tokens.
 import json { Json }
 import sql { Row }
+import server/auth
 import server/db { Tx }
 import server/http { Created }
 import server/row
@@ -8,7 +9,12 @@ import server/verbs { Verbs }
 import ./access { Admin }
 import ./names { Name }
 
-pub fn add_routes(edit router: http.Router<Text>) { router.change("POST /managers", add_manager) }
+pub fn add_routes(edit router: http.Router<Text>) {
+  router.change("POST /managers", add_manager)
+
+  // A token is never stored, so a retry can't be sent the same one. It gets a new one.
+  router.change("POST /managers/:id/token", replace_token, key: :ignored)
+}
 
 data NewManager is Json { name: Name }
 data Added is Json, Row { id: Int }
@@ -21,4 +27,11 @@ fn add_manager(admin: Admin, edit tx: Tx, new: NewManager) -> Created<Added> {
       )
     )
   )
+}
+
+// The manager's last token stops working.
+fn replace_token(admin: Admin, edit tx: Tx, id: Int) -> http.Response {
+  token = auth.new_token()
+  tx.must_change("update {access.managers(admin)} set token_hash = {token.hash} where id = {id}")
+  http.json_with_token(201, "token", token)
 }

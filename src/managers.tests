@@ -12,3 +12,14 @@ test "the admin adds a manager, and a stranger can't" {
     expect scenes.admin().post("/managers", `{"name":"ann"}`).int_at("id") == 2
   })
 }
+
+test "only the admin hands out tokens, and a new token ends the last one" {
+  with_server(() => {
+    ann = scenes.add_manager("ann")
+    expect ann.post("/managers", `{"name":"bo"}`).status() == 403
+    expect ann.post("/managers/2/token", "").status() == 403
+    expect scenes.admin().post("/managers/3/token", "").status() == 404
+    expect scenes.admin().post("/managers/2/token", "").status() == 201
+    expect ann.post("/managers/2/token", "").status() == 401
+  })
+}

@@ -1,5 +1,6 @@
 // Helpers for the tests that run the real server beside an empty database, on a simulated network
 // and clock.
+import json
 import keys { FakeKeys }
 import server/db { Schema }
 import server/scenarios { TestClient, as_user }
@@ -21,3 +22,8 @@ pub fn with_token(name: Str, token: Str) -> TestClient {
 }
 
 pub fn admin() -> TestClient { with_token("admin", admin_token) }
+
+pub fn add_manager(name: Str) -> TestClient {
+  id = admin().post("/managers", json.object().put("name", name).finish()).int_at("id")
+  with_token(name, admin().post("/managers/{id}/token", "").text_at("token"))
+}

@@ -4,7 +4,8 @@
 import keys
 import sql { Row }
 import server/auth
-import server/http { Staff }
+import server/http { SignedIn, Staff }
+import server/row_ids
 import server/tables
 
 // ## Callers
@@ -12,6 +13,7 @@ import server/tables
 // In order of rank, since the library knows a role by its number.
 pub type Role = manager | admin
 
+pub type Manager = SignedIn<Text>
 pub type Admin = Staff<Text>
 
 // The first migration adds a manager's row for the admin, who may run facilities too.
@@ -44,6 +46,24 @@ Managers is tables.OfMember {
   member_column = "id"
 }
 
+pub type Facilities {}
+
+Facilities is tables.OfMember {
+  name = "facility"
+  member_column = "manager_id"
+}
+
+pub Facilities is row_ids.Table {
+  Key = Int
+  fn column() -> row_ids.Column { Facilities.whole().ids_in("id") }
+}
+
+// ## What the admin and each manager may change
+
 pub fn managers(admin: Admin) -> sql.Writable<Managers, sql.Everyone> {
   Managers.whole().for_staff(admin)
+}
+
+pub fn facilities(manager: Manager) -> sql.Writable<Facilities> {
+  Facilities.writable(manager.owner())
 }

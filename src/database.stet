@@ -21,5 +21,19 @@ pub Migrations is db.Schema {
         insert into manager (name) values ('admin')
         """,
     ),
+    db.step(
+      "create_facility",
+      """
+        create table facility (
+          id bigserial primary key,
+          manager_id bigint not null references manager,
+          name text not null,
+          address text not null,
+          city text not null,
+          city_key text not null);
+        create index facility_by_manager on facility (manager_id, id);
+        create index facility_by_city on facility (city_key, id)
+        """,
+    ),
   ]
 }

@@ -10,10 +10,12 @@ import server/db { Db }
 import server/http
 import ./access { Role }
 import ./database
+import ./facilities
 import ./managers
 
 fn add_routes(edit router: http.Router<Text>) {
   managers.add_routes(edit router)
+  facilities.add_routes(edit router)
   router.health("/healthz", () => true)
 }
 

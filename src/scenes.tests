@@ -2,6 +2,7 @@
 // and clock.
 import json
 import keys { FakeKeys }
+import sql
 import server/db { Schema }
 import server/scenarios { TestClient, as_user }
 import server/test_db
@@ -15,7 +16,11 @@ pub fn test_keys() -> FakeKeys {
   FakeKeys.with_keys([("DATABASE_URL", "".bytes), ("ADMIN_TOKEN", admin_token.bytes)])
 }
 
-pub fn with_server(scene: fn()) { test_db.run(main.main, database.Migrations.steps, scene) }
+pub fn with_server(scene: fn()) { with_rows([], scene) }
+
+pub fn with_rows(inserts: [Sql], scene: fn()) {
+  test_db.run(main.main, database.Migrations.steps, inserts: inserts, scene)
+}
 
 pub fn with_token(name: Str, token: Str) -> TestClient {
   as_user(name).with_header("authorization", "Bearer {token}")
@@ -26,4 +31,9 @@ pub fn admin() -> TestClient { with_token("admin", admin_token) }
 pub fn add_manager(name: Str) -> TestClient {
   id = admin().post("/managers", json.object().put("name", name).finish()).int_at("id")
   with_token(name, admin().post("/managers/{id}/token", "").text_at("token"))
+}
+
+pub fn add_facility(manager: TestClient, name: Str = "Dock Street", city: Str = "Tulsa") -> Int {
+  body = json.object().put("name", name).put("address", "1 Main St").put("city", city).finish()
+  manager.post("/facilities", body).int_at("id")
 }

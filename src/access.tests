@@ -1,0 +1,25 @@
+import server/access_test { Customer }
+import server/scenarios
+import ./scenes { with_server }
+
+with scenarios
+with Keys, keys.KeyChecks = scenes.test_keys()
+
+fn set_up_manager(name: Str) -> Customer {
+  manager = scenes.add_manager(name)
+  _ = scenes.add_facility(manager, name)
+  _ = scenes.add_facility(manager, "{name} annex")
+  turn_a_page(manager, "/facilities")
+  Customer { people: [manager], staff: [scenes.admin()], staff_only: ["/managers/*"] }
+}
+
+// The access test can't make up a cursor, so it has to see a real one.
+fn turn_a_page(client: scenarios.TestClient, path: Str) {
+  _ = client.get("{path}?after={client.get("{path}?limit=1").text_at("next")}")
+}
+
+// This finds each route by itself, and fails if one manager can see or change another's data.
+test "each route keeps managers apart" {
+  set_time_limit(5m)
+  access_test.run(with_server, set_up_manager)
+}

@@ -58,6 +58,19 @@ pub Facilities is row_ids.Table {
   fn column() -> row_ids.Column { Facilities.whole().ids_in("id") }
 }
 
+pub type Openings {}
+
+Openings is tables.OfParent {
+  Parent = Facilities
+  name = "opening"
+  parent_column = "facility_id"
+}
+
+pub Openings is row_ids.Table {
+  Key = Int
+  fn column() -> row_ids.Column { Openings.whole(Facilities.whole()).ids_in("id") }
+}
+
 // ## What the admin and each manager may change
 
 pub fn managers(admin: Admin) -> sql.Writable<Managers, sql.Everyone> {
@@ -66,4 +79,8 @@ pub fn managers(admin: Admin) -> sql.Writable<Managers, sql.Everyone> {
 
 pub fn facilities(manager: Manager) -> sql.Writable<Facilities> {
   Facilities.writable(manager.owner())
+}
+
+pub fn openings(manager: Manager) -> sql.Writable<Openings, sql.Children> {
+  Openings.under(facilities(manager).as_parents()).writable()
 }

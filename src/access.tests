@@ -7,7 +7,8 @@ with Keys, keys.KeyChecks = scenes.test_keys()
 
 fn set_up_manager(name: Str) -> Customer {
   manager = scenes.add_manager(name)
-  _ = scenes.add_facility(manager, name)
+  facility = scenes.add_facility(manager, name)
+  _ = scenes.add_opening(manager, facility, scenes.lift.replace("Lift", name))
   _ = scenes.add_facility(manager, "{name} annex")
   turn_a_page(manager, "/facilities")
   Customer { people: [manager], staff: [scenes.admin()], staff_only: ["/managers/*"] }

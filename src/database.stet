@@ -35,5 +35,21 @@ pub Migrations is db.Schema {
         create index facility_by_city on facility (city_key, id)
         """,
     ),
+    db.step(
+      "create_opening",
+      """
+        create table opening (
+          id bigserial primary key,
+          facility_id bigint not null references facility,
+          name text not null,
+          door_width int not null check (door_width between 1 and 10000),
+          door_height int not null check (door_height between 1 and 10000),
+          cab_width int check (cab_width between 1 and 10000),
+          cab_depth int check (cab_depth between 1 and 10000),
+          cab_height int check (cab_height between 1 and 10000),
+          constraint whole_cab check (num_nulls(cab_width, cab_depth, cab_height) in (0, 3)),
+          unique (facility_id, id))
+        """,
+    ),
   ]
 }

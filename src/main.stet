@@ -12,10 +12,12 @@ import ./access { Role }
 import ./database
 import ./facilities
 import ./managers
+import ./opening_routes
 
 fn add_routes(edit router: http.Router<Text>) {
   managers.add_routes(edit router)
   facilities.add_routes(edit router)
+  opening_routes.add_routes(edit router)
   router.health("/healthz", () => true)
 }
 

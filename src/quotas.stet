@@ -5,6 +5,7 @@ import server/db { Tx }
 import server/row
 
 pub const facilities_per_manager = 1_000
+pub const openings_per_facility = 500
 
 // Fails unless there's room for another of `rows`. Transactions are serializable, so two requests
 // can't both take the last place.

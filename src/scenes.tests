@@ -37,3 +37,12 @@ pub fn add_facility(manager: TestClient, name: Str = "Dock Street", city: Str = 
   body = json.object().put("name", name).put("address", "1 Main St").put("city", city).finish()
   manager.post("/facilities", body).int_at("id")
 }
+
+pub const front_door: Str = `{"kind":"door","name":"Front door","width":48,"height":84}`
+
+pub const lift: Str = `{"kind":"elevator","name":"Lift","door":{"width":42,"height":80},`
+  + `"cab":{"width":60,"depth":72,"height":90}}`
+
+pub fn add_opening(manager: TestClient, facility: Int, body: Str) -> Int {
+  manager.post("/facilities/{facility}/openings", body).int_at("id")
+}

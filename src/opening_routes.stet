@@ -1,0 +1,102 @@
+// The routes by which a manager records a facility's doors and elevators. Each is recorded once,
+// so a corrected measurement reaches every unit behind it.
+import error
+import format { Flat }
+import json { Json }
+import sql { Row }
+import server/db { Tx }
+import server/http { Created }
+import server/row
+import server/row_ids { Id }
+import server/verbs { Verbs }
+import ./access { Facilities, Manager, Openings }
+import ./facilities
+import ./items { Dimensions, Inches }
+import ./names { Name }
+import ./openings { Door, Elevator, Opening }
+import ./quotas
+
+pub fn add_routes(edit router: http.Router<Text>) {
+  router.query("GET /facilities/:id/openings", list_openings)
+  router.change("POST /facilities/:id/openings", add_opening)
+  router.change("PUT /openings/:id", replace_opening)
+  router.change("DELETE /openings/:id", delete_opening)
+}
+
+data Details is Json { name: Name, opening: Flat<Opening> }
+
+pub data NamedOpening is Json { id: Id<Openings>, name: Text, opening: Flat<Opening> }
+
+// A door has no cab.
+pub data OpeningRow is Row {
+  id: Id<Openings>,
+  name: Text,
+  door_width: Inches,
+  door_height: Inches,
+  cab_width: Inches?,
+  cab_depth: Inches?,
+  cab_height: Inches?,
+}
+
+pub fn OpeningRow.named(self) -> NamedOpening {
+  door = Door { width: @door_width, height: @door_height }
+  opening: Opening = match (@cab_width, @cab_depth, @cab_height) {
+    (none, none, none) => :door(door)
+    (some(width), some(depth), some(height)) =>
+      :elevator(Elevator { door, cab: Dimensions { width, depth, height } })
+    else => panic("the constraint whole_cab rules out part of a cab")
+  }
+
+  NamedOpening { id: @id, name: @name, opening: Flat(opening) }
+}
+
+fn Details.door_and_cab(self) -> (Door, Dimensions?) {
+  match @opening.value {
+    :door(door) => (door, none)
+    :elevator(elevator) => (elevator.door, elevator.cab)
+  }
+}
+
+data OpeningList is Json { items: List<NamedOpening> }
+
+fn list_openings(manager: Manager, edit tx: Tx, id: Id<Facilities>) -> OpeningList {
+  facility = facilities.find(edit tx, manager, id)
+  rows = access.openings(manager).under_parent(facility.id)
+  OpeningList {
+    items: tx.all<OpeningRow>("select * from {rows} order by id").map(OpeningRow.named),
+  }
+}
+
+fn add_opening(
+  manager: Manager,
+  edit tx: Tx,
+  id: Id<Facilities>,
+  new: Details,
+) -> Created<NamedOpening> {
+  rows = access.openings(manager).under_parent(id)
+  quotas.check_room(edit tx, rows, quotas.openings_per_facility)
+  (door, cab) = new.door_and_cab()
+  added = tx.execute_one<OpeningRow>("""
+    insert into {rows} (name, door_width, door_height, cab_width, cab_depth, cab_height)
+    values ({new.name}, {door.width}, {door.height}, {cab?.width}, {cab?.depth}, {cab?.height})
+    returning *
+    """)
+
+  Created(row.required(added).named())
+}
+
+fn replace_opening(manager: Manager, edit tx: Tx, id: Id<Openings>, new: Details) -> NamedOpening {
+  (door, cab) = new.door_and_cab()
+  changed = tx.execute_one<OpeningRow>("""
+    update {access.openings(manager)}
+    set name = {new.name}, door_width = {door.width}, door_height = {door.height},
+      cab_width = {cab?.width}, cab_depth = {cab?.depth}, cab_height = {cab?.height}
+    where id = {id} returning *
+    """)
+
+  error.found(changed).named()
+}
+
+fn delete_opening(manager: Manager, edit tx: Tx, id: Id<Openings>) {
+  tx.must_change("delete from {access.openings(manager)} where id = {id}")
+}

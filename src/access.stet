@@ -71,6 +71,28 @@ pub Openings is row_ids.Table {
   fn column() -> row_ids.Column { Openings.whole(Facilities.whole()).ids_in("id") }
 }
 
+pub type Units {}
+
+Units is tables.OfParent {
+  Parent = Facilities
+  name = "unit"
+  parent_column = "facility_id"
+}
+
+pub Units is row_ids.Table {
+  Key = Int
+  fn column() -> row_ids.Column { Units.whole(Facilities.whole()).ids_in("id") }
+}
+
+// A row for each opening on the way to each unit.
+pub type WaySteps {}
+
+WaySteps is tables.OfParent {
+  Parent = Facilities
+  name = "way_step"
+  parent_column = "facility_id"
+}
+
 // ## What the admin and each manager may change
 
 pub fn managers(admin: Admin) -> sql.Writable<Managers, sql.Everyone> {
@@ -83,4 +105,12 @@ pub fn facilities(manager: Manager) -> sql.Writable<Facilities> {
 
 pub fn openings(manager: Manager) -> sql.Writable<Openings, sql.Children> {
   Openings.under(facilities(manager).as_parents()).writable()
+}
+
+pub fn units(manager: Manager) -> sql.Writable<Units, sql.Children> {
+  Units.under(facilities(manager).as_parents()).writable()
+}
+
+pub fn way_steps(manager: Manager) -> sql.Writable<WaySteps, sql.Children> {
+  WaySteps.under(facilities(manager).as_parents()).writable()
 }

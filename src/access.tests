@@ -8,7 +8,12 @@ with Keys, keys.KeyChecks = scenes.test_keys()
 fn set_up_manager(name: Str) -> Customer {
   manager = scenes.add_manager(name)
   facility = scenes.add_facility(manager, name)
-  _ = scenes.add_opening(manager, facility, scenes.lift.replace("Lift", name))
+  lift = scenes.add_opening(manager, facility, scenes.lift.replace("Lift", name))
+  for number in 1..=2 {
+    _ = scenes.add_unit(manager, facility, scenes.NewUnit { label: "{name} {number}", way: [lift] })
+  }
+
+  turn_a_page(manager, "/facilities/{facility}/units")
   _ = scenes.add_facility(manager, "{name} annex")
   turn_a_page(manager, "/facilities")
   Customer { people: [manager], staff: [scenes.admin()], staff_only: ["/managers/*"] }

@@ -51,5 +51,32 @@ pub Migrations is db.Schema {
           unique (facility_id, id))
         """,
     ),
+    db.step(
+      "create_unit",
+      """
+        create table unit (
+          id bigserial primary key,
+          facility_id bigint not null references facility,
+          label text not null,
+          width int not null check (width between 1 and 10000),
+          depth int not null check (depth between 1 and 10000),
+          height int not null check (height between 1 and 10000),
+          door_width int not null check (door_width between 1 and width),
+          door_height int not null check (door_height between 1 and height),
+          monthly_cents bigint not null check (monthly_cents >= 0),
+          vacant boolean not null,
+          unique (facility_id, label),
+          unique (facility_id, id));
+        create table way_step (
+          facility_id bigint not null references facility,
+          unit_id bigint not null,
+          position int not null,
+          opening_id bigint not null,
+          primary key (facility_id, unit_id, position),
+          foreign key (facility_id, unit_id) references unit (facility_id, id) on delete cascade,
+          foreign key (facility_id, opening_id) references opening (facility_id, id));
+        create index way_step_by_opening on way_step (opening_id)
+        """,
+    ),
   ]
 }

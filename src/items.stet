@@ -1,11 +1,12 @@
 // A customer's belongings, and the ways in which each may be turned.
 import json { Json }
+import sql { Row }
 import ./names { Name }
 
 pub type Inches = Int where 1 <= it <= 10_000
 
 // As seen from the door: left to right, front to back, and floor to top.
-pub data Dimensions is Json { width: Inches, depth: Inches, height: Inches }
+pub data Dimensions is Json, Row { width: Inches, depth: Inches, height: Inches }
 
 pub fn Dimensions.fits_in(self, space: Dimensions) -> Bool {
   @width <= space.width and @depth <= space.depth and @height <= space.height

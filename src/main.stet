@@ -13,11 +13,13 @@ import ./database
 import ./facilities
 import ./managers
 import ./opening_routes
+import ./units
 
 fn add_routes(edit router: http.Router<Text>) {
   managers.add_routes(edit router)
   facilities.add_routes(edit router)
   opening_routes.add_routes(edit router)
+  units.add_routes(edit router)
   router.health("/healthz", () => true)
 }
 

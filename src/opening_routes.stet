@@ -31,19 +31,17 @@ pub data NamedOpening is Json { id: Id<Openings>, name: Text, opening: Flat<Open
 pub data OpeningRow is Row {
   id: Id<Openings>,
   name: Text,
-  door_width: Inches,
-  door_height: Inches,
+  door: Door,
   cab_width: Inches?,
   cab_depth: Inches?,
   cab_height: Inches?,
 }
 
 pub fn OpeningRow.named(self) -> NamedOpening {
-  door = Door { width: @door_width, height: @door_height }
   opening: Opening = match (@cab_width, @cab_depth, @cab_height) {
-    (none, none, none) => :door(door)
+    (none, none, none) => :door(@door)
     (some(width), some(depth), some(height)) =>
-      :elevator(Elevator { door, cab: Dimensions { width, depth, height } })
+      :elevator(Elevator { door: @door, cab: Dimensions { width, depth, height } })
     else => panic("the constraint whole_cab rules out part of a cab")
   }
 
@@ -97,6 +95,7 @@ fn replace_opening(manager: Manager, edit tx: Tx, id: Id<Openings>, new: Details
   error.found(changed).named()
 }
 
+// A foreign key refuses this with 409 while the opening is on the way to a unit.
 fn delete_opening(manager: Manager, edit tx: Tx, id: Id<Openings>) {
   tx.must_change("delete from {access.openings(manager)} where id = {id}")
 }

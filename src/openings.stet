@@ -1,8 +1,15 @@
 // Doors and elevators, and what can pass through them.
 import json { Json }
+import sql { Row }
 import ./items { Dimensions, Inches, Item, is_allowed_orientation }
 
 pub data Door is Json { width: Inches, height: Inches }
+
+pub Door is Row {
+  width as "door_width"
+  height as "door_height"
+}
+
 pub data Elevator { door: Door, cab: Dimensions }
 
 pub type Opening = door(Door) | elevator(Elevator)

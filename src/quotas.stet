@@ -6,6 +6,7 @@ import server/row
 
 pub const facilities_per_manager = 1_000
 pub const openings_per_facility = 500
+pub const units_per_facility = 5_000
 
 // Fails unless there's room for another of `rows`. Transactions are serializable, so two requests
 // can't both take the last place.

@@ -7,7 +7,9 @@ import server/db { Schema }
 import server/scenarios { TestClient, as_user }
 import server/test_db
 import ./database
+import ./items { Dimensions }
 import ./main
+import ./openings { Door }
 
 const admin_token: Str = "the admin's token for tests"
 
@@ -45,4 +47,21 @@ pub const lift: Str = `{"kind":"elevator","name":"Lift","door":{"width":42,"heig
 
 pub fn add_opening(manager: TestClient, facility: Int, body: Str) -> Int {
   manager.post("/facilities/{facility}/openings", body).int_at("id")
+}
+
+pub data NewUnit is json.Json {
+  label: Text,
+  size: Dimensions = Dimensions { width: 60, depth: 120, height: 96 },
+  door: Door = Door { width: 48, height: 84 },
+  way: List<Int> = [],
+  monthly_cents: Int = 9_000,
+  vacant: Bool = true,
+}
+
+pub fn post_unit(manager: TestClient, facility: Int, unit: NewUnit) -> scenarios.Reply {
+  manager.post("/facilities/{facility}/units", json.encode(unit))
+}
+
+pub fn add_unit(manager: TestClient, facility: Int, unit: NewUnit) -> Int {
+  post_unit(manager, facility, unit).int_at("id")
 }

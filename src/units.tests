@@ -1,0 +1,84 @@
+import keys
+import tasks
+import server/scenarios { kill, start }
+import ./scenes {
+  NewUnit, add_facility, add_manager, add_opening, front_door, lift, post_unit, with_server,
+}
+
+with scenarios
+with Keys, keys.KeyChecks = scenes.test_keys()
+
+test "a unit keeps its measurements and the order of its way, across a restart" {
+  with_server(() => {
+    ann = add_manager("ann")
+    facility = add_facility(ann)
+    way = [add_opening(ann, facility, lift), add_opening(ann, facility, front_door)].reversed()
+    added = post_unit(ann, facility, NewUnit { label: "A1", way })
+    expect added.body
+      == `{"id":1,"facility_id":1,"label":"A1",`
+        + `"size":{"width":60,"depth":120,"height":96},"door":{"width":48,"height":84},`
+        + `"way":[2,1],"monthly_cents":9000,"vacant":true}`
+
+    expect post_unit(ann, facility, NewUnit { label: "A1" }).status() == 409
+    expect post_unit(ann, add_facility(ann), NewUnit { label: "A1" }).status() == 201
+
+    kill()
+    start([])
+    expect ann.get("/units/1").body == added.body
+    expect ann.get("/facilities/{facility}/units").json_at("items") == "[{added.body}]"
+  })
+}
+
+test "a patch changes only what it names, and can't leave a door larger than its wall" {
+  with_server(() => {
+    ann = add_manager("ann")
+    facility = add_facility(ann)
+    way = [add_opening(ann, facility, lift), add_opening(ann, facility, front_door)]
+    before = post_unit(ann, facility, NewUnit { label: "A1", way }).body
+    for bad in [`{"size":{"width":47}}`, `{"monthly_cents":-1}`, `{"way":[9],"vacant":false}`] {
+      expect ann.patch("/units/1", bad).status() == 400
+    }
+
+    expect ann.patch("/units/1", `{"size":{"depth":121},"way":[2]}`).status() == 200
+    expect ann.get("/units/1").body == before.replace("120", "121").replace("[1,2]", "[2]")
+  })
+}
+
+test "a way stays inside its facility, and its openings can't be deleted" {
+  with_server(() => {
+    ann = add_manager("ann")
+    (facility, annex) = (add_facility(ann), add_facility(ann))
+    unit = NewUnit { label: "A1", way: [add_opening(ann, facility, lift)] }
+    expect post_unit(ann, annex, unit).text_at("field") == "way"
+
+    id = scenes.add_unit(ann, facility, unit)
+    expect ann.delete("/openings/1").status() == 409
+    expect ann.delete("/units/{id}").status() == 204
+    expect ann.delete("/openings/1").status() == 204
+  })
+}
+
+test "two patches at once both take effect" {
+  with_server(() => {
+    ann = add_manager("ann")
+    id = scenes.add_unit(ann, add_facility(ann), NewUnit { label: "A1" })
+    patches = [`{"vacant":false}`, `{"monthly_cents":1}`]
+    expect tasks.map_index(2, i => ann.patch("/units/{id}", patches[i]).status()) == [200, 200]
+    expect ann.get("/units/{id}").body.ends_with(`"monthly_cents":1,"vacant":false}`)
+  })
+}
+
+test "a retry adds one whole unit, even if a reply is lost" {
+  set_time_limit(120s)
+  with_server(() => {
+    ann = add_manager("ann")
+    facility = add_facility(ann)
+    unit = NewUnit { label: "A1", way: [add_opening(ann, facility, lift)] }
+    retrying = ann.with_header("idempotency-key", "k")
+    _ = simulate(only: [:lost_reply], () => post_unit(retrying, facility, unit))
+    expect post_unit(retrying, facility, unit).status() == 201
+
+    listed = ann.get("/facilities/{facility}/units")
+    expect listed.int_at("items.size") == 1 and listed.json_at("items.0.way") == "[1]"
+  })
+}

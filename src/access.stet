@@ -114,3 +114,11 @@ pub fn units(manager: Manager) -> sql.Writable<Units, sql.Children> {
 pub fn way_steps(manager: Manager) -> sql.Writable<WaySteps, sql.Children> {
   WaySteps.under(facilities(manager).as_parents()).writable()
 }
+
+// ## What any customer may see
+
+pub data PublicFacility is Row { id: Int, name: Text, address: Text, city: Text, city_key: Text }
+
+pub fn public_facilities() -> sql.Rows<PublicFacility> {
+  Facilities.whole().any_owner_read<PublicFacility>("true")
+}

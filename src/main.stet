@@ -10,6 +10,7 @@ import server/db { Db }
 import server/http
 import ./access { Role }
 import ./database
+import ./directory
 import ./facilities
 import ./managers
 import ./opening_routes
@@ -20,6 +21,7 @@ fn add_routes(edit router: http.Router<Text>) {
   facilities.add_routes(edit router)
   opening_routes.add_routes(edit router)
   units.add_routes(edit router)
+  directory.add_routes(edit router)
   router.health("/healthz", () => true)
 }
 

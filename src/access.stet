@@ -7,6 +7,9 @@ import server/auth
 import server/http { SignedIn, Staff }
 import server/row_ids
 import server/tables
+import ./items { Dimensions }
+import ./opening_routes { OpeningRow }
+import ./openings { Door }
 
 // ## Callers
 
@@ -121,4 +124,27 @@ pub data PublicFacility is Row { id: Int, name: Text, address: Text, city: Text,
 
 pub fn public_facilities() -> sql.Rows<PublicFacility> {
   Facilities.whole().any_owner_read<PublicFacility>("true")
+}
+
+pub data VacantUnit is Row {
+  id: Int,
+  facility_id: Int,
+  label: Text,
+  monthly_cents: Int,
+  size: Dimensions,
+  door: Door,
+}
+
+pub fn vacant_units() -> sql.Rows<VacantUnit> {
+  Units.whole(Facilities.whole()).any_owner_read<VacantUnit>("vacant")
+}
+
+pub data WayStep is Row { facility_id: Int, unit_id: Int, position: Int, opening_id: Int }
+
+pub fn public_way_steps() -> sql.Rows<WayStep> {
+  WaySteps.whole(Facilities.whole()).any_owner_read<WayStep>("true")
+}
+
+pub fn public_openings() -> sql.Rows<OpeningRow> {
+  Openings.whole(Facilities.whole()).any_owner_read<OpeningRow>("true")
 }

@@ -27,5 +27,5 @@ fn turn_a_page(client: scenarios.TestClient, path: Str) {
 // This finds each route by itself, and fails if one manager can see or change another's data.
 test "each route keeps managers apart" {
   set_time_limit(5m)
-  access_test.run(with_server, set_up_manager, [:shared("GET /directory")])
+  access_test.run(with_server, set_up_manager, [:shared("GET /directory"), :shared("POST /search")])
 }

@@ -14,6 +14,7 @@ import ./directory
 import ./facilities
 import ./managers
 import ./opening_routes
+import ./search
 import ./units
 
 fn add_routes(edit router: http.Router<Text>) {
@@ -22,6 +23,7 @@ fn add_routes(edit router: http.Router<Text>) {
   opening_routes.add_routes(edit router)
   units.add_routes(edit router)
   directory.add_routes(edit router)
+  search.add_routes(edit router)
   router.health("/healthz", () => true)
 }
 

@@ -1,0 +1,91 @@
+// The customer's route. It takes a list of belongings, and saves nothing.
+import json { Json }
+import server/db
+import server/http { Anyone }
+import server/rate
+import server/verbs { Verbs }
+import ./items { Dimensions, Item, max_pieces }
+import ./layouts { Block }
+import ./names { Name }
+import ./opening_routes { NamedOpening }
+import ./shortlist { Fit, Miss }
+import ./trials { Obstacle }
+import ./vacancies { Vacancy }
+
+pub fn add_routes(edit router: http.Router<Text>) {
+  router.with(http.Options { max_body: 512 << 10 }, group => group.read("POST /search", search))
+}
+
+type Searches {}
+Searches is http.Limit { rate = rate.Rate { name: "searches", n: 60, per: 1m } }
+
+type Belongings = List<Item>
+  where 1 <= it.size <= 200 and it.sum(item => item.quantity) <= max_pieces,
+    "must have 1 to 200 items, and at most 1000 pieces in all"
+
+type FitCount = Int where 1 <= it <= 20
+
+data Search is Json {
+  items: Belongings,
+  city: Name? = none,
+  facility_id: Int? = none,
+  max_fits: FitCount = 3,
+  skip_misses: Size = 0,
+}
+
+const misses_per_reply = 100
+
+// `miss_count` includes the misses that were skipped, and those that are left for a later reply.
+data Results is Json { fits: List<FitView>, misses: List<MissView>, miss_count: Int }
+
+fn search(_: Anyone<Searches>, request: http.Request, asked: Search) -> Results {
+  // The snapshot ends before the packing starts, so that a long search holds no connection.
+  vacant = db.snapshot(tx => vacancies.find(edit tx, asked.city, asked.facility_id))
+  request.compute(() => asked.results(vacant))
+}
+
+fn Search.results(self, vacant: [Vacancy]) -> Results {
+  found = shortlist.choose(vacant.map(Vacancy.candidate), @items, @max_fits)
+  misses = found.misses[min(@skip_misses, found.misses.size)..].first_items(misses_per_reply)
+  by_id = Map.of(vacant, unit => (unit.id, unit))
+  Results {
+    fits: found.fits.map(fit => show_fit(fit, by_id[fit.unit.id], @items)),
+    misses: misses.map(miss => show_miss(miss, by_id[miss.unit.id], @items)),
+    miss_count: found.misses.size,
+  }
+}
+
+data FitView { unit: Vacancy, layout: List<PlacementView> }
+data PlacementView { item: Int, name: Text, x: Int, y: Int, z: Int, size: Dimensions }
+
+fn show_fit(fit: Fit, unit: Vacancy, belongings: [Item]) -> FitView {
+  layout = fit.layout.map(piece => {
+    Block { x, y, z, size } = piece.block
+    PlacementView { item: piece.item, name: belongings[piece.item].name, x, y, z, size }
+  })
+
+  FitView { unit, layout }
+}
+
+data MissView { unit: Vacancy, defeated_by: List<DefeatView> }
+data DefeatView { item: Int, name: Text, pieces: Int, reason: Reason, opening: NamedOpening? }
+type Reason = opening | unit_door | unit_size | no_room
+
+table reason_for(obstacle: Obstacle) -> Reason {
+  :opening(_) => :opening
+  :unit_door  => :unit_door
+  :unit_size  => :unit_size
+  :no_room    => :no_room
+}
+
+fn show_miss(miss: Miss, unit: Vacancy, belongings: [Item]) -> MissView {
+  defeated_by = miss.defeats.map(defeat => DefeatView {
+    item: defeat.item,
+    name: belongings[defeat.item].name,
+    pieces: defeat.pieces,
+    reason: reason_for(defeat.obstacle),
+    opening: if defeat.obstacle is :opening(at) { unit.way[at] } else { none },
+  })
+
+  MissView { unit, defeated_by }
+}

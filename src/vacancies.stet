@@ -1,0 +1,85 @@
+// Reads the vacant units in an area, whoever manages them, each with the way to it.
+import error
+import json { Json }
+import sql { Row }
+import server/db { Tx }
+import ./access { VacantUnit }
+import ./directory
+import ./facilities { Facility }
+import ./items { Dimensions }
+import ./opening_routes { NamedOpening, OpeningRow }
+import ./openings { Door }
+import ./quotas
+import ./shortlist { Candidate }
+import ./trials { Measurements }
+
+// This lets any one facility be searched, however many there are in its city.
+const max_searched = quotas.units_per_facility
+
+pub data Vacancy is Json {
+  id: Int,
+  label: Text,
+  monthly_cents: Int,
+  size: Dimensions,
+  door: Door,
+  way: List<NamedOpening>,
+  facility: Facility,
+}
+
+pub fn Vacancy.candidate(self) -> Candidate {
+  way = @way.map(named => named.opening.value)
+  measurements = Measurements { way, door: @door, room: @size }
+  Candidate { id: @id, monthly_cents: @monthly_cents, measurements }
+}
+
+data UnitAndWay is Row { unit: VacantUnit, way: List<Int> }
+
+// Fails if there are too many to search, since leaving some out could hide the cheapest fit.
+pub fn find(edit tx: Tx, city: Str?, facility_id: Int?) -> List<Vacancy> {
+  var area = directory.facilities_in(city)
+  if facility_id is some(id) { area = area.where("id = {id}") }
+
+  rows = tx.all<UnitAndWay>("""
+    select unit.*, array(
+      select step.opening_id from {access.public_way_steps()} step
+      where step.facility_id = unit.facility_id and step.unit_id = unit.id
+      order by step.position) as way
+    from {access.vacant_units()} unit
+    where unit.facility_id in (select facility.id from {area} facility)
+    limit {max_searched + 1}
+    """)
+
+  if rows.size > max_searched {
+    fail error.new(
+      422,
+      "over {max_searched} units are vacant there, so choose a city or a facility",
+      code: "too_many_units",
+    )
+  }
+
+  facility_of = facilities_by_id(edit tx, Set.of(rows.map(found => found.unit.facility_id)))
+  opening_of = openings_by_id(edit tx, Set.of(rows.flat_map(found => found.way)))
+  rows.map(found => {
+    VacantUnit { id, label, monthly_cents, size, door, .. } = found.unit
+    way = found.way.map(opening_id => opening_of[opening_id])
+    Vacancy {
+      id,
+      label,
+      monthly_cents,
+      size,
+      door,
+      way,
+      facility: facility_of[found.unit.facility_id],
+    }
+  })
+}
+
+fn facilities_by_id(edit tx: Tx, ids: Set<Int>) -> Map<Int, Facility> {
+  rows = tx.all<Facility>("select * from {access.public_facilities()} where id = any({ids})")
+  Map.of(rows, facility => (facility.id.value, facility))
+}
+
+fn openings_by_id(edit tx: Tx, ids: Set<Int>) -> Map<Int, NamedOpening> {
+  rows = tx.all<OpeningRow>("select * from {access.public_openings()} where id = any({ids})")
+  Map.of(rows, opening => (opening.id.value, opening.named()))
+}

@@ -58,7 +58,7 @@ fn pack_once(items: [Item], room: Dimensions, order: Order, stance: Stance) -> P
     invariant loading.room == room and loading.is_safe(items)
     invariant adds_up(loading.placements, left_over, items)
 
-    orientations = items[item].orientations()
+    (size, orientations) = (items[item].size, items[item].orientations())
 
     // A space that's too small for one piece is too small for the next, so it's only tried once.
     var at: Size = 0
@@ -66,8 +66,9 @@ fn pack_once(items: [Item], room: Dimensions, order: Order, stance: Stance) -> P
       invariant loading.room == room and loading.is_safe(items)
       invariant adds_up(loading.placements, left_over, items)
 
-      if stance.choose(orientations, loading.spaces[at].block.size, left_over[item])
-          is some(turned) {
+      space = loading.spaces[at].block.size
+      if could_hold(space, size)
+          and stance.choose(orientations, space, left_over[item]) is some(turned) {
         loading.place(items, item, turned, at)
         left_over[item] -= 1
       } else {
@@ -78,6 +79,11 @@ fn pack_once(items: [Item], room: Dimensions, order: Order, stance: Stance) -> P
 
   Packing { placements: loading.placements, left_over }
 }
+
+// Most spaces are slivers, and this rules them out faster than trying each orientation would.
+fn could_hold(space: Dimensions, size: Dimensions) -> Bool { thinnest(space) >= thinnest(size) }
+
+fn thinnest(size: Dimensions) -> Int { min(size.width, min(size.depth, size.height)) }
 
 // Returns the items' positions in the list.
 fn Order.arrange(self, items: [Item]) -> List<Size> {

@@ -37,7 +37,9 @@ pub fn main() {
     fail config.invalid("ADMIN_TOKEN", "it's under 16 bytes, so it could be guessed")
   }
 
-  http_config = http.Config { max_body: 65_536, staff_role: Int(Role.admin) }
+  // The time limit is for the largest search. It's set here because a route's own would turn off
+  // that route's `slow`.
+  http_config = http.Config { max_body: 65_536, time_limit: 2m, staff_role: Int(Role.admin) }
 
   // Check the settings first, since a migration can't be undone.
   http_config.validate(host)

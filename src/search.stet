@@ -13,7 +13,9 @@ import ./trials { Obstacle }
 import ./vacancies { Vacancy }
 
 pub fn add_routes(edit router: http.Router<Text>) {
-  router.with(http.Options { max_body: 512 << 10 }, group => group.read("POST /search", search))
+  // The largest search computes for seconds, so it runs behind other callers' requests.
+  options = http.Options { max_body: 512 << 10, memory: 512 << 20, slow: :cut }
+  router.with(options, group => group.read("POST /search", search))
 }
 
 type Searches {}

@@ -1,0 +1,128 @@
+#!/usr/bin/env python3
+"""Runs the largest search through the built server, and checks its layouts from the outside."""
+import json
+import os
+import random
+import subprocess
+import time
+import urllib.request
+from collections import Counter
+from concurrent.futures import ThreadPoolExecutor
+from itertools import combinations
+
+TOKEN = "the-admin-token-for-this-script"
+SIDES = ("width", "depth", "height")
+UNITS, FITS, WAY, ITEMS, QUANTITY = 5000, 20, 20, 200, 5
+
+
+def call(path, body=None):
+    request = urllib.request.Request(
+        os.environ["URL"] + path,
+        data=None if body is None else json.dumps(body).encode(),
+        headers={"authorization": f"Bearer {TOKEN}", "content-type": "application/json"},
+    )
+    with urllib.request.urlopen(request, timeout=120) as reply:
+        return reply.read()
+
+
+def post(path, body):
+    return json.loads(call(path, body))
+
+
+def wait_for_server():
+    for _ in range(600):
+        try:
+            return call("/healthz")
+        except OSError:
+            time.sleep(0.1)
+    raise AssertionError("the server didn't start")
+
+
+def size(*inches):
+    return dict(zip(SIDES, inches))
+
+
+def longest_name(number):
+    return str(number).ljust(100, "\N{PACKAGE}")
+
+
+def fill_facility():
+    name = longest_name(0)
+    facility = post("/facilities", {"name": name, "address": name, "city": name})["id"]
+    door = {"width": 60, "height": 84}
+    elevator = {"kind": "elevator", "name": name, "door": door, "cab": size(96, 96, 96)}
+    way = [post(f"/facilities/{facility}/openings", elevator)["id"] for _ in range(WAY)]
+
+    def add_large_unit(number):
+        post(f"/facilities/{facility}/units", {
+            "label": longest_name(number), "size": size(480 + number, 720, 120), "door": door,
+            "way": way, "monthly_cents": 100_000 + number, "vacant": True,
+        })
+
+    with ThreadPoolExecutor(8) as pool:
+        list(pool.map(add_large_unit, range(FITS)))
+
+    # These are the most work: each is cheaper, has a size of its own, and takes most of the list.
+    subprocess.run(["psql", "-q", "-v", "ON_ERROR_STOP=1", os.environ["DATABASE_URL"], "-c", f"""
+        with added as (
+          insert into unit (facility_id, label, width, depth, height, door_width, door_height,
+            monthly_cents, vacant)
+          select {facility}, n::text, 260 + n % 70, 260 + n / 70, 96, 60, 84, n, true
+          from generate_series(1, {UNITS - FITS}) n returning id)
+        insert into way_step (facility_id, unit_id, position, opening_id)
+        select {facility}, added.id, opening.id, opening.id from added, opening"""], check=True)
+
+
+def belongings():
+    draw = random.Random(1)
+    return [{
+        "name": longest_name(number),
+        "size": size(*(draw.randint(6, 42) for _ in SIDES)),
+        "upright": number % 3 == 0,
+        "strength": "fragile" if number % 5 == 0 else "bears_weight",
+        "quantity": QUANTITY,
+    } for number in range(ITEMS)]
+
+
+def check_layout(fit, items):
+    assert Counter(piece["item"] for piece in fit["layout"]) == dict.fromkeys(range(ITEMS), QUANTITY)
+    placed = []
+    for piece in sorted(fit["layout"], key=lambda piece: piece["z"]):
+        item = items[piece["item"]]
+        assert piece["name"] == item["name"]
+        assert sorted(piece["size"].values()) == sorted(item["size"].values())
+        assert not item["upright"] or piece["size"]["height"] == item["size"]["height"]
+        spans = [(piece[axis], piece[axis] + piece["size"][side]) for axis, side in zip("xyz", SIDES)]
+        for (start, end), side in zip(spans, SIDES):
+            assert 0 <= start and end <= fit["unit"]["size"][side]
+        placed.append((item, *spans))
+
+    for (item, x, y, z), (_, upper_x, upper_y, upper_z) in combinations(placed, 2):
+        if x[0] < upper_x[1] and upper_x[0] < x[1] and y[0] < upper_y[1] and upper_y[0] < y[1]:
+            assert z[1] <= upper_z[0] and item["strength"] != "fragile"
+
+
+def main():
+    wait_for_server()
+    fill_facility()
+    items = belongings()
+    started = time.monotonic()
+    found = post("/search", {"items": items, "max_fits": FITS})
+    print(f"the largest search took {time.monotonic() - started:.1f} s")
+
+    assert found["miss_count"] == UNITS - FITS, found["miss_count"]
+    assert [fit["unit"]["monthly_cents"] - 100_000 for fit in found["fits"]] == list(range(FITS))
+    for fit in found["fits"]:
+        check_layout(fit, items)
+
+    # The most memory and the longest reply: every item defeats every unit.
+    found = post("/search", {"items": [{**item, "size": size(99, 99, 99)} for item in items]})
+    assert found["fits"] == [] and found["miss_count"] == UNITS
+    assert [len(miss["defeated_by"]) for miss in found["misses"]] == [ITEMS] * 100
+
+
+with subprocess.Popen([os.environ["PROGRAM"]], env={**os.environ, "ADMIN_TOKEN": TOKEN}) as server:
+    try:
+        main()
+    finally:
+        server.terminate()

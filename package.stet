@@ -5,6 +5,11 @@ limits src/main.stet
   may listen on ($HOST or 127.0.0.1):($PORT or 8080)
   may connect to $DATABASE_URL
 
-  // One file says which rows a statement can reach. Plain SQL can reach any (stet doc POSTGRES).
+  // One file says which rows a statement can reach. Plain SQL could reach any.
   only src/access may use server/tables
   nobody may use db.unchecked
+
+  // Only the customers' routes read rows that may be any manager's.
+  only src/directory, src/vacancies may use src/access.public_facilities
+  only src/vacancies may use src/access.vacant_units, src/access.public_way_steps
+  only src/vacancies may use src/access.public_openings

@@ -1,5 +1,8 @@
+import json
 import server/access_test { Customer }
+import server/request_search
 import server/scenarios
+import ./samples { item, size }
 import ./scenes { with_server }
 
 with scenarios
@@ -16,6 +19,7 @@ fn set_up_manager(name: Str) -> Customer {
   turn_a_page(manager, "/facilities/{facility}/units")
   _ = scenes.add_facility(manager, "{name} annex")
   turn_a_page(manager, "/facilities")
+  _ = manager.post("/search", json.object().put("items", [item(size(9, 9, 9), 2)]).finish())
   Customer { people: [manager], staff: [scenes.admin()], staff_only: ["/managers/*"] }
 }
 
@@ -28,4 +32,9 @@ fn turn_a_page(client: scenarios.TestClient, path: Str) {
 test "each route keeps managers apart" {
   set_time_limit(5m)
   access_test.run(with_server, set_up_manager, [:shared("GET /directory"), :shared("POST /search")])
+}
+
+test "no request makes the server panic or fail" (seed: request_search.Seed) {
+  set_time_limit(5m)
+  request_search.run(with_server, seed, set_up_manager, except: ["POST /search"])
 }

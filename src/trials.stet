@@ -49,7 +49,10 @@ spec fn stops(obstacle: Obstacle, item: Item, unit: Measurements) -> Bool {
 
 spec fn fits_alone(item: Item, room: Dimensions) -> Bool {
   any turned: Dimensions {
-    is_allowed_orientation(item, turned) and turned.fits_in(room)
+    is_allowed_orientation(item, turned)
+      and turned.width <= room.width
+      and turned.depth <= room.depth
+      and turned.height <= room.height
   }
 }
 

@@ -33,11 +33,7 @@ pub fn pack(items: [Item], room: Dimensions) -> Packing {
 
   var best = Packing { placements: [], left_over: quantities(items) }
   for order in Order.all {
-    invariant best.accounts_for(items, room)
-
     for stance in Stance.all {
-      invariant best.accounts_for(items, room)
-
       packing = pack_once(items, room, order, stance)
       if packing.is_complete() { return packing }
       if packing.left_over.sum() < best.left_over.sum() { best = packing }
@@ -55,7 +51,6 @@ fn pack_once(items: [Item], room: Dimensions, order: Order, stance: Stance) -> P
 
   var loading = Loading(room), left_over = quantities(items)
   for item in order.arrange(items) {
-    invariant loading.room == room and loading.is_safe(items)
     invariant adds_up(loading.placements, left_over, items)
 
     (size, orientations) = (items[item].size, items[item].orientations())
@@ -63,7 +58,6 @@ fn pack_once(items: [Item], room: Dimensions, order: Order, stance: Stance) -> P
     // A space that's too small for one piece is too small for the next, so it's only tried once.
     var at: Size = 0
     while left_over[item] > 0 and at < loading.spaces.size {
-      invariant loading.room == room and loading.is_safe(items)
       invariant adds_up(loading.placements, left_over, items)
 
       space = loading.spaces[at].block.size

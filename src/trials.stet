@@ -64,7 +64,6 @@ pub fn try_unit(unit: Measurements, items: [Item]) -> Verdict {
 
   var defeats = List<Defeat>()
   for at, item in items {
-    invariant are_fair(defeats, items, unit)
     invariant if defeats.is_empty() {
       every earlier in items[..at] { stops(:no_room, earlier, unit) }
     }

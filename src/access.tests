@@ -19,8 +19,23 @@ fn set_up_manager(name: Str) -> Customer {
   turn_a_page(manager, "/facilities/{facility}/units")
   _ = scenes.add_facility(manager, "{name} annex")
   turn_a_page(manager, "/facilities")
-  _ = manager.post("/search", json.object().put("items", [item(size(9, 9, 9), 2)]).finish())
+  search(manager, facility)
   Customer { people: [manager], staff: [scenes.admin()], staff_only: ["/managers/*"] }
+}
+
+// Generated requests are variations on these, so they use every field, and get a fit, a unit that's
+// too full and an elevator that's too small.
+fn search(client: scenarios.TestClient, facility: Int) {
+  for large in [item(size(9, 9, 9), 2), item(size(40, 40, 40), 7), item(size(99, 9, 9))] {
+    body = json.object()
+      .put("items", [item(size(20, 20, 30), upright: true, strength: :fragile), large])
+      .put("city", "Tulsa")
+      .put("facility_id", facility)
+      .put("max_fits", 1)
+      .put("skip_misses", 1)
+
+    expect client.post("/search", body.finish()).status() == 200
+  }
 }
 
 // The access test can't make up a cursor, so it has to see a real one.
@@ -36,5 +51,5 @@ test "each route keeps managers apart" {
 
 test "no request makes the server panic or fail" (seed: request_search.Seed) {
   set_time_limit(5m)
-  request_search.run(with_server, seed, set_up_manager, except: ["POST /search"])
+  request_search.run(with_server, seed, set_up_manager)
 }

@@ -1,4 +1,5 @@
 import ./items { Strength }
+import ./layout_checks
 import ./samples { item, size }
 
 test "boxes fill a unit to the last inch, and one more is left over" {
@@ -43,33 +44,16 @@ fn Sample.item(self) -> Item {
   item(size(@sides[0], @sides[1], @sides[2]), @quantity, @upright, @strength)
 }
 
-fn sides(measures: Dimensions) -> List<Int> {
-  [Int(measures.width), measures.depth, measures.height].sorted()
-}
-
 test "every packing holds up, inch by inch" (samples: List<Sample>, walls: [Wall; 3]) {
   belongings = samples.map(sample => sample.item())
-  packing = pack(belongings, size(walls[0], walls[1], walls[2]))
+  room = size(walls[0], walls[1], walls[2])
+  packing = pack(belongings, room)
   for at, listed in belongings {
     placed = packing.placements.count(piece => piece.item == at)
     expect placed + packing.left_over[at] == listed.quantity
   }
 
-  var filled = Map<(Int, Int, Int), Strength>()
-  for piece in packing.placements {
-    (listed, block) = (belongings[piece.item], piece.block)
-    expect sides(block.size) == sides(listed.size)
-    expect not listed.upright or block.size.height == listed.size.height
-    for x in block.x..block.x + block.size.width {
-      for y in block.y..block.y + block.size.depth {
-        expect block.z == 0 or filled.get((x, y, block.z - 1)) == :bears_weight
-        for z in block.z..block.z + block.size.height {
-          expect x < walls[0] and y < walls[1] and z < walls[2] and not filled.has((x, y, z))
-          filled[(x, y, z)] = listed.strength
-        }
-      }
-    }
-  }
+  layout_checks.expect_sound(packing.placements, belongings, room)
 }
 
 test "upright pieces fit a unit that has a square of floor for each" (samples: List<Sample>) {

@@ -1,0 +1,275 @@
+// Draws facilities, ways, vacancies and lists, records them through the managers' routes, and
+// judges every reply of POST /search by NOTES.md's rules. It works those out from its own records,
+// and only asks the real code what the packing leaves over, since no rule says that.
+import format { Flat }
+import json { Json }
+import keys
+import sim
+import server/scenarios { TestClient, anonymous }
+import ./items { Dimensions, Item, Strength }
+import ./layout_checks
+import ./layouts { Block, Placement }
+import ./openings { Door, Opening }
+import ./packing
+import ./samples { door, elevator, size }
+import ./scenes { NewUnit }
+
+with scenarios
+with Keys, keys.KeyChecks = scenes.test_keys()
+
+// ## The API's shapes, as README.md gives them
+
+data Search is Json {
+  items: List<Item>,
+  city: Text?,
+  facility_id: Int?,
+  max_fits: Size,
+  skip_misses: Size,
+}
+
+data Results is Json { fits: List<Fit>, misses: List<Miss>, miss_count: Int }
+data Fit { unit: Unit, layout: List<Piece> }
+data Piece { item: Size, name: Text, x: Size, y: Size, z: Size, size: Dimensions }
+data Miss { unit: Unit, defeated_by: List<Defeat> }
+data Defeat { item: Int, name: Text, pieces: Int, reason: Text, opening: Passage? = none }
+data Facility { id: Int, name: Text, address: Text, city: Text }
+data Passage { id: Int, name: Text, opening: Flat<Opening> }
+data NewPassage is Json { name: Text, opening: Flat<Opening> }
+
+data Unit {
+  id: Int,
+  label: Text,
+  monthly_cents: Int,
+  size: Dimensions,
+  door: Door,
+  way: List<Passage>,
+  facility: Facility,
+}
+
+// ## The rules
+
+fn turns(item: Item) -> List<Dimensions> {
+  sides = [item.size.width, item.size.depth, item.size.height]
+  var found = List<Dimensions>()
+  for across in 0..3 {
+    for up in 0..3 {
+      if across != up and (up == 2 or not item.upright) {
+        found.push(size(sides[across], sides[3 - across - up], sides[up]))
+      }
+    }
+  }
+
+  found
+}
+
+// Whether one orientation of the item is within every one of the bounds.
+fn is_within(item: Item, bounds: [Dimensions]) -> Bool {
+  turns(item).any(turned => bounds.all(bound => {
+    turned.width <= bound.width and turned.depth <= bound.depth and turned.height <= bound.height
+  }))
+}
+
+fn tunnel(doorway: Door) -> Dimensions { size(doorway.width, 10_000, doorway.height) }
+
+fn passes(item: Item, opening: Opening) -> Bool {
+  match opening {
+    :door(doorway) => is_within(item, [tunnel(doorway)])
+    :elevator(lift) => is_within(item, [tunnel(lift.door), lift.cab])
+  }
+}
+
+fn defeats(belongings: [Item], unit: Unit) -> List<Defeat> {
+  var found = List<Defeat>()
+  for at, item in belongings {
+    stopped = Defeat { item: at, name: item.name, pieces: item.quantity, reason: "opening" }
+    if unit.way.first_where(passage => not passes(item, passage.opening.value)) is some(passage) {
+      found.push(Defeat { ..stopped, opening: passage })
+    } else if not is_within(item, [tunnel(unit.door)]) {
+      found.push(Defeat { ..stopped, reason: "unit_door" })
+    } else if not is_within(item, [unit.size]) {
+      found.push(Defeat { ..stopped, reason: "unit_size" })
+    }
+  }
+
+  if not found.is_empty() { return found }
+  for at, pieces in packing.pack(belongings, unit.size).left_over {
+    if pieces > 0 {
+      found.push(Defeat { item: at, name: belongings[at].name, pieces, reason: "no_room" })
+    }
+  }
+
+  found
+}
+
+fn expect_layout(fit: Fit, belongings: [Item]) {
+  for at, item in belongings {
+    expect fit.layout.count(piece => piece.item == at and piece.name == item.name) == item.quantity
+  }
+
+  expect fit.layout.size == belongings.sum(item => item.quantity)
+  placements = fit.layout.map(piece => {
+    Piece { item, x, y, z, .. } = piece
+    Placement { item, block: Block { x, y, z, size: piece.size } }
+  })
+
+  layout_checks.expect_sound(placements, belongings, fit.unit.size)
+}
+
+fn expect_results(found: Results, asked: Search, vacant: [Unit]) {
+  in_area = vacant
+    .filter(unit => asked.facility_id is none or asked.facility_id == unit.facility.id)
+    .filter(unit => {
+      city = asked.city else return true
+      city.trim().lower_ascii() == unit.facility.city.lower_ascii()
+    })
+
+  verdicts = in_area
+    .sorted_by(unit => (unit.monthly_cents, unit.id))
+    .map(unit => Miss { unit, defeated_by: defeats(asked.items, unit) })
+
+  fitting = verdicts.filter(tried => tried.defeated_by.is_empty()).map(tried => tried.unit)
+  offered = fitting.first_items(asked.max_fits)
+  expect found.fits.map(fit => fit.unit) == offered
+  for fit in found.fits { expect_layout(fit, asked.items) }
+
+  last_price = offered.last()?.monthly_cents else Int.max_value()
+  misses = verdicts.filter(tried => {
+    not tried.defeated_by.is_empty() and tried.unit.monthly_cents < last_price
+  })
+
+  expect found.miss_count == misses.size
+  expect found.misses == misses.last_items(max(misses.size - asked.skip_misses, 0))
+}
+
+// ## What's drawn
+// Sizes are close together, so that every reason is common, and few prices make for many ties.
+
+fn between(low: Size, high: Size) -> Size { low + Sim.below(high - low + 1) }
+
+fn any_size(low: Size, high: Size) -> Dimensions {
+  size(between(low, high), between(low, high), between(low, high))
+}
+
+fn any_passage() -> NewPassage {
+  (width, height) = (between(3, 7), between(3, 7))
+  opening = sim.one_of([door(width, height), elevator(width, height, any_size(3, 8))])
+  NewPassage { name: "opening {Sim.below(1_000)}", opening: Flat(opening) }
+}
+
+fn any_unit(label: Str, passages: [Passage]) -> NewUnit {
+  room = any_size(3, 10)
+  NewUnit {
+    label,
+    size: room,
+    door: Door { width: between(3, room.width), height: between(3, room.height) },
+    way: List.filled_by(Sim.below(4), _ => sim.one_of(passages).id),
+    monthly_cents: Sim.below(5),
+    vacant: Sim.below(4) < 3,
+  }
+}
+
+fn any_search() -> Search {
+  belongings = List.filled_by(between(1, 4), at => Item {
+    name: "item {at}",
+    size: any_size(1, 5),
+    upright: Sim.below(2) == 1,
+    strength: sim.one_of(Strength.all),
+    quantity: between(1, 5),
+  })
+
+  Search {
+    items: belongings,
+    city: if Sim.below(3) == 2 { sim.one_of([" tulsa", "RENO", "Nome"]) } else { none },
+    facility_id: if Sim.below(4) == 3 { between(1, 4) } else { none },
+    max_fits: between(1, 4),
+    skip_misses: sim.one_of([0, 0, 0, 1, 3]),
+  }
+}
+
+// ## What the managers have recorded
+
+data Site {
+  manager: TestClient,
+  facility: Facility,
+  passages: List<Passage>,
+  units: Map<Int, NewUnit>,
+}
+
+fn Site.new(manager: TestClient, name: Str, city: Str) -> Site {
+  id = scenes.add_facility(manager, name, city)
+  passages = List.filled_by(3, _ => {
+    new = any_passage()
+    added = scenes.add_opening(manager, id, json.encode(new))
+    Passage { id: added, name: new.name, opening: new.opening }
+  })
+
+  Site {
+    manager,
+    facility: Facility { id, name, address: "1 Main St", city },
+    passages,
+    units: Map(),
+  }
+}
+
+fn Site.vacancies(self) -> List<Unit> {
+  @units.filter_map((id, unit) => {
+    if not unit.vacant { return none }
+    way = unit.way.flat_map(step => @passages.filter(passage => passage.id == step))
+    NewUnit { label, monthly_cents, .. } = unit
+    Unit { id, label, monthly_cents, size: unit.size, door: unit.door, way, facility: @facility }
+  })
+}
+
+type Change = add_unit | change_unit | flip_vacancy | delete_unit | correct_opening | move_city
+
+// A label is new at each step.
+fn Site.apply(edit self, change: Change, label: Str) {
+  match change {
+    :add_unit => {
+      unit = any_unit(label, @passages)
+      @units[scenes.add_unit(@manager, @facility.id, unit)] = unit
+    }
+    :change_unit => if @any_unit_id() is some(id) {
+      @units[id] = any_unit(label, @passages)
+      expect @manager.patch("/units/{id}", json.encode(@units[id])).status() == 200
+    }
+    :flip_vacancy => if @any_unit_id() is some(id) {
+      @units[id].vacant = not @units[id].vacant
+      expect @manager.patch("/units/{id}", "\{\"vacant\":{@units[id].vacant}\}").status() == 200
+    }
+    :delete_unit => if @any_unit_id() is some(id) {
+      _ = @units.swap_remove(id)
+      expect @manager.delete("/units/{id}").status() == 204
+    }
+    :correct_opening => {
+      (at, new) = (Sim.below(@passages.size), any_passage())
+      @passages[at] = Passage { id: @passages[at].id, name: new.name, opening: new.opening }
+      expect @manager.put("/openings/{@passages[at].id}", json.encode(new)).status() == 200
+    }
+    :move_city => {
+      @facility.city = sim.one_of(["Tulsa", "Reno"])
+      body = json.object().put("city", @facility.city).finish()
+      expect @manager.patch("/facilities/{@facility.id}", body).status() == 200
+    }
+  }
+}
+
+fn Site.any_unit_id(self) -> Int? {
+  if @units.is_empty() { none } else { sim.one_of(@units.keys()) }
+}
+
+test "every search is answered by the rules, as managers change their records" (_seed: sim.Seed) {
+  set_time_limit(120s)
+  scenes.with_server(() => {
+    (ann, bo) = (scenes.add_manager("ann"), scenes.add_manager("bo"))
+    var sites = [Site(ann, "Dock", "Tulsa"), Site(bo, "Mill", "Reno"), Site(bo, "Yard", "TULSA")]
+    for step in 0..10 { sites[Sim.below(3)].apply(:add_unit, "first {step}") }
+    for step in 0..25 {
+      sites[Sim.below(3)].apply(sim.one_of(Change.all), "later {step}")
+      asked = any_search()
+      reply = anonymous().post("/search", json.encode(asked))
+      expect reply.status() == 200
+      expect_results(json.decode_strict<Results>(reply.body), asked, sites.flat_map(Site.vacancies))
+    }
+  })
+}

@@ -54,3 +54,37 @@ pub fn Item.orientations(self) -> List<Dimensions> {
     Dimensions { width: height, depth, height: width },
   ]
 }
+
+// Whether one piece would go in the space, if nothing else were there.
+pub spec fn fits_alone(item: Item, space: Dimensions) -> Bool {
+  any turned: Dimensions {
+    is_allowed_orientation(item, turned)
+      and turned.width <= space.width
+      and turned.depth <= space.depth
+      and turned.height <= space.height
+  }
+}
+
+// The packing asks this of every space for every item, so it tries no orientations. An item fits if
+// it does with its shortest side along the space's shortest, and so on.
+pub fn Item.fits_in(self, space: Dimensions) -> Bool {
+  claim result == fits_alone(self, space)
+
+  prove fits_alone(self, space) == @orientations().any(turned => turned.fits_in(space))
+
+  @size.lined_up(@upright).fits_in(space.lined_up(@upright))
+}
+
+// Returns the sides from shortest to longest, leaving the height where it is if `keeps_height`.
+fn Dimensions.lined_up(self, keeps_height: Bool) -> Dimensions {
+  (short, long) = (min(@width, @depth), max(@width, @depth))
+  if keeps_height {
+    return Dimensions { width: short, depth: long, height: @height }
+  }
+
+  Dimensions {
+    width: min(short, @height),
+    depth: max(short, min(long, @height)),
+    height: max(long, @height),
+  }
+}

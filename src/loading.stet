@@ -1,6 +1,6 @@
 // Fills a unit one piece at a time, in rows that run from left to right and start at the back wall.
 // The top of a piece that bears weight is filled in the same way, before its row goes on.
-import ./items { Dimensions, Inches, Item, is_allowed_orientation }
+import ./items { Dimensions, Inches, Item, Strength, is_allowed_orientation }
 import ./layouts { Block, Placement, is_inside, is_sound, is_supported, shares_floor, spares }
 
 // An empty block that reaches the ceiling. A piece that goes in one starts a row as deep as itself,
@@ -48,19 +48,24 @@ pub fn Loading.place(edit self, items: [Item], item: Size, turned: Dimensions, a
     == old @placements
       + [Placement { item, block: Block { ..(old @spaces)[at].block, size: turned } }]
 
-  space = @spaces.remove(at)
+  space = @spaces[at]
   piece = Block { ..space.block, size: turned }
   @placements.push(Placement { item, block: piece })
 
-  // Each of these goes ahead of the one before it, so the top is filled first.
-  if space.in_front_of(piece) is some(rest) { @spaces.insert(at, rest) }
-  if space.right_of(piece) is some(rest) { @spaces.insert(at, rest) }
-  if items[item].strength is :bears_weight and space.above(piece) is some(rest) {
-    @spaces.insert(at, rest)
-  }
+  // There may be thousands of later spaces, so they're only moved once.
+  @spaces.replace_range(at, at + 1, space.around(piece, items[item].strength))
 }
 
 // ## What's left of a space, once a piece is in its corner
+
+// The top comes first, so that it's filled first.
+fn Space.around(self, piece: Block, strength: Strength) -> List<Space> {
+  var spaces = List<Space>()
+  if strength is :bears_weight and @above(piece) is some(rest) { spaces.push(rest) }
+  if @right_of(piece) is some(rest) { spaces.push(rest) }
+  if @in_front_of(piece) is some(rest) { spaces.push(rest) }
+  spaces
+}
 
 fn Space.in_front_of(self, piece: Block) -> Space? {
   depth = try Inches.of(@block.size.depth - piece.size.depth)

@@ -53,31 +53,22 @@ fn pack_once(items: [Item], room: Dimensions, order: Order, stance: Stance) -> P
   for item in order.arrange(items) {
     invariant adds_up(loading.placements, left_over, items)
 
-    (size, orientations) = (items[item].size, items[item].orientations())
+    (listed, orientations) = (items[item], items[item].orientations())
 
     // A space that's too small for one piece is too small for the next, so it's only tried once.
     var at: Size = 0
-    while left_over[item] > 0 and at < loading.spaces.size {
+    while left_over[item] > 0 {
       invariant adds_up(loading.placements, left_over, items)
 
-      space = loading.spaces[at].block.size
-      if could_hold(space, size)
-          and stance.choose(orientations, space, left_over[item]) is some(turned) {
-        loading.place(items, item, turned, at)
-        left_over[item] -= 1
-      } else {
-        at += 1
-      }
+      at += loading.spaces[at..].find_where(space => listed.fits_in(space.block.size)) else break
+      turned = stance.choose(orientations, loading.spaces[at].block.size, left_over[item])
+      loading.place(items, item, turned, at)
+      left_over[item] -= 1
     }
   }
 
   Packing { placements: loading.placements, left_over }
 }
-
-// Most spaces are slivers, and this rules them out faster than trying each orientation would.
-fn could_hold(space: Dimensions, size: Dimensions) -> Bool { thinnest(space) >= thinnest(size) }
-
-fn thinnest(size: Dimensions) -> Int { min(size.width, min(size.depth, size.height)) }
 
 // Returns the items' positions in the list.
 fn Order.arrange(self, items: [Item]) -> List<Size> {
@@ -88,13 +79,12 @@ fn Order.arrange(self, items: [Item]) -> List<Size> {
   })
 }
 
-fn Stance.choose(self, orientations: [Dimensions], space: Dimensions, pieces: Size) -> Dimensions? {
-  claim (result is none) == orientations.all(turned => not turned.fits_in(space))
-  claim if result is some(turned) { orientations.has(turned) and turned.fits_in(space) }
+fn Stance.choose(self, orientations: [Dimensions], space: Dimensions, pieces: Size) -> Dimensions {
+  proved require any turned in orientations { turned.fits_in(space) }
+  claim orientations.has(result) and result.fits_in(space)
 
-  orientations
-    .filter(turned => turned.fits_in(space))
-    .min_by(turned => @cost(turned, space, pieces))
+  fitting = orientations.filter(turned => turned.fits_in(space))
+  fitting.min_by(turned => @cost(turned, space, pieces)) else never
 }
 
 // Every stance tries to save floor. They differ over whether rows should be deep or shallow, and

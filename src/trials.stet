@@ -1,5 +1,5 @@
 // Tries a customer's list on one unit: first the way there, and then the packing.
-import ./items { Dimensions, Item, is_allowed_orientation }
+import ./items { Dimensions, Item, fits_alone }
 import ./layouts { Placement, is_layout }
 import ./openings { Door, Opening, can_pass }
 import ./packing { pack }
@@ -47,15 +47,6 @@ spec fn stops(obstacle: Obstacle, item: Item, unit: Measurements) -> Bool {
   }
 }
 
-spec fn fits_alone(item: Item, room: Dimensions) -> Bool {
-  any turned: Dimensions {
-    is_allowed_orientation(item, turned)
-      and turned.width <= room.width
-      and turned.depth <= room.depth
-      and turned.height <= room.height
-  }
-}
-
 pub fn try_unit(unit: Measurements, items: [Item]) -> Verdict {
   claim match result {
     :fits(layout) => takes_everything(unit, items, layout)
@@ -98,6 +89,6 @@ fn first_obstacle(item: Item, unit: Measurements) -> Obstacle? {
   }
 
   if not Opening.door(unit.door).lets_through(item) { return :unit_door }
-  if not item.orientations().any(turned => turned.fits_in(unit.room)) { return :unit_size }
+  if not item.fits_in(unit.room) { return :unit_size }
   none
 }

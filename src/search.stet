@@ -40,10 +40,13 @@ const misses_per_reply = 100
 // `miss_count` includes the misses that were skipped, and those that are left for a later reply.
 data Results is Json { fits: List<FitView>, misses: List<MissView>, miss_count: Int }
 
-fn search(_: Anyone<Searches>, request: http.Request, asked: Search) -> Results {
+fn search(_: Anyone<Searches>, request: http.Request, asked: Search) -> http.Response {
   // The snapshot ends before the packing starts, so that a long search holds no connection.
-  vacant = db.snapshot(tx => vacancies.find(edit tx, asked.city, asked.facility_id))
-  request.compute(() => asked.results(vacant))
+  rows = db.snapshot(tx => vacancies.find(edit tx, asked.city, asked.facility_id))
+
+  // Only what's in `compute` may pass the request's CPU limit. Joining the most rows, or writing
+  // the longest reply, can take about that long.
+  http.json(200, request.compute(() => json.encode(asked.results(rows.joined()))))
 }
 
 fn Search.results(self, vacant: [Vacancy]) -> Results {

@@ -34,8 +34,23 @@ pub fn Vacancy.candidate(self) -> Candidate {
 
 data UnitAndWay is Row { unit: VacantUnit, way: List<Int> }
 
+// The vacant units as they were read, with each facility and opening just once.
+pub type Rows {
+  units: List<UnitAndWay>,
+  facility_of: Map<Int, Facility>,
+  opening_of: Map<Int, NamedOpening>,
+}
+
+pub fn Rows.joined(self) -> List<Vacancy> {
+  @units.map(found => {
+    VacantUnit { id, facility_id, label, monthly_cents, size, door } = found.unit
+    way = found.way.map(opening_id => @opening_of[opening_id])
+    Vacancy { id, label, monthly_cents, size, door, way, facility: @facility_of[facility_id] }
+  })
+}
+
 // Fails if there are too many to search, since leaving some out could hide the cheapest fit.
-pub fn find(edit tx: Tx, city: Str?, facility_id: Int?) -> List<Vacancy> {
+pub fn find(edit tx: Tx, city: Str?, facility_id: Int?) -> Rows {
   var area = directory.facilities_in(city)
   if facility_id is some(id) { area = area.where("id = {id}") }
 
@@ -59,19 +74,7 @@ pub fn find(edit tx: Tx, city: Str?, facility_id: Int?) -> List<Vacancy> {
 
   facility_of = facilities_by_id(edit tx, Set.of(rows.map(found => found.unit.facility_id)))
   opening_of = openings_by_id(edit tx, Set.of(rows.flat_map(found => found.way)))
-  rows.map(found => {
-    VacantUnit { id, label, monthly_cents, size, door, .. } = found.unit
-    way = found.way.map(opening_id => opening_of[opening_id])
-    Vacancy {
-      id,
-      label,
-      monthly_cents,
-      size,
-      door,
-      way,
-      facility: facility_of[found.unit.facility_id],
-    }
-  })
+  Rows { units: rows, facility_of, opening_of }
 }
 
 fn facilities_by_id(edit tx: Tx, ids: Set<Int>) -> Map<Int, Facility> {

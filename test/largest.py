@@ -1,45 +1,14 @@
-#!/usr/bin/env python3
+#!/usr/bin/env -S python3 -B
 """Runs the largest search through the built server, and checks its layouts from the outside."""
-import json
-import os
 import random
-import subprocess
 import time
-import urllib.request
 from collections import Counter
 from concurrent.futures import ThreadPoolExecutor
 from itertools import combinations
 
-TOKEN = "the-admin-token-for-this-script"
-SIDES = ("width", "depth", "height")
+from server import SIDES, post, run, size, sql
+
 UNITS, FITS, WAY, ITEMS, QUANTITY = 5000, 20, 20, 200, 5
-
-
-def call(path, body=None):
-    request = urllib.request.Request(
-        os.environ["URL"] + path,
-        data=None if body is None else json.dumps(body).encode(),
-        headers={"authorization": f"Bearer {TOKEN}", "content-type": "application/json"},
-    )
-    with urllib.request.urlopen(request, timeout=120) as reply:
-        return reply.read()
-
-
-def post(path, body):
-    return json.loads(call(path, body))
-
-
-def wait_for_server():
-    for _ in range(600):
-        try:
-            return call("/healthz")
-        except OSError:
-            time.sleep(0.1)
-    raise AssertionError("the server didn't start")
-
-
-def size(*inches):
-    return dict(zip(SIDES, inches))
 
 
 def longest_name(number):
@@ -62,15 +31,15 @@ def fill_facility():
     with ThreadPoolExecutor(8) as pool:
         list(pool.map(add_large_unit, range(FITS)))
 
-    # These are the most work: each is cheaper, has a size of its own, and takes most of the list.
-    subprocess.run(["psql", "-q", "-v", "ON_ERROR_STOP=1", os.environ["DATABASE_URL"], "-c", f"""
+    # Each of these is cheaper, has a size of its own, and takes most of the list.
+    sql(f"""
         with added as (
           insert into unit (facility_id, label, width, depth, height, door_width, door_height,
             monthly_cents, vacant)
           select {facility}, n::text, 260 + n % 70, 260 + n / 70, 96, 60, 84, n, true
           from generate_series(1, {UNITS - FITS}) n returning id)
         insert into way_step (facility_id, unit_id, position, opening_id)
-        select {facility}, added.id, opening.id, opening.id from added, opening"""], check=True)
+        select {facility}, added.id, opening.id, opening.id from added, opening""")
 
 
 def belongings():
@@ -103,7 +72,6 @@ def check_layout(fit, items):
 
 
 def main():
-    wait_for_server()
     fill_facility()
     items = belongings()
     started = time.monotonic()
@@ -121,8 +89,4 @@ def main():
     assert [len(miss["defeated_by"]) for miss in found["misses"]] == [ITEMS] * 100
 
 
-with subprocess.Popen([os.environ["PROGRAM"]], env={**os.environ, "ADMIN_TOKEN": TOKEN}) as server:
-    try:
-        main()
-    finally:
-        server.terminate()
+run(main)

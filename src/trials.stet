@@ -20,30 +20,57 @@ pub spec fn takes_everything(unit: Measurements, items: [Item], layout: [Placeme
 }
 
 spec fn can_reach(item: Item, unit: Measurements) -> Bool {
-  can_pass(item, :door(unit.door)) and every opening in unit.way { can_pass(item, opening) }
+  can_pass(item, :door(unit.door)) and passes_all(item, unit.way)
 }
 
-// Whether some item is blamed, and none unfairly.
+spec fn passes_all(item: Item, way: [Opening]) -> Bool {
+  every opening in way { can_pass(item, opening) }
+}
+
+// Whether some item is blamed, none unfairly or twice, and every one that can't get in.
 pub spec fn is_explained(unit: Measurements, items: [Item], defeats: [Defeat]) -> Bool {
-  defeats.size > 0 and are_fair(defeats, items, unit)
+  defeats.size > 0
+    and are_fair(defeats, items, unit)
+    and are_in_order(defeats)
+    and every at, item in items { gets_in(item, unit) or names(defeats, at) }
 }
 
-spec fn are_fair(defeats: [Defeat], items: [Item], unit: Measurements) -> Bool {
-  every defeat in defeats {
-    items.get(defeat.item) is some(item)
-      and 1 <= defeat.pieces <= item.quantity
-      and stops(defeat.obstacle, item, unit)
+spec fn gets_in(item: Item, unit: Measurements) -> Bool {
+  can_reach(item, unit) and fits_alone(item, unit.room)
+}
+
+spec fn names(defeats: [Defeat], item: Int) -> Bool {
+  any defeat in defeats { defeat.item == item }
+}
+
+spec fn are_in_order(defeats: [Defeat]) -> Bool {
+  every j, later in defeats {
+    every i in 0..j { defeats[i].item < later.item }
   }
 }
 
-// A cleverer packing might find room, so `no_room` only says that nothing else is in the item's
-// way.
-spec fn stops(obstacle: Obstacle, item: Item, unit: Measurements) -> Bool {
+// An item that can't get in loses all of its pieces. Room only runs out if every item can get in.
+spec fn are_fair(defeats: [Defeat], items: [Item], unit: Measurements) -> Bool {
+  every defeat in defeats {
+    items.get(defeat.item) is some(item)
+      and stops_first(defeat.obstacle, item, unit)
+      and if defeat.obstacle is :no_room {
+        1 <= defeat.pieces <= item.quantity and every other in items { gets_in(other, unit) }
+      } else {
+        defeat.pieces == item.quantity
+      }
+  }
+}
+
+// Whether the obstacle stops the item, and nothing before it does. A cleverer packing might find
+// room, so `no_room` only says that nothing else is in the item's way.
+spec fn stops_first(obstacle: Obstacle, item: Item, unit: Measurements) -> Bool {
   match obstacle {
-    :opening(at) => at < unit.way.size and not can_pass(item, unit.way[at])
-    :unit_door => not can_pass(item, :door(unit.door))
-    :unit_size => not fits_alone(item, unit.room)
-    :no_room => can_reach(item, unit) and fits_alone(item, unit.room)
+    :opening(at) =>
+      at < unit.way.size and passes_all(item, unit.way[..at]) and not can_pass(item, unit.way[at])
+    :unit_door => passes_all(item, unit.way) and not can_pass(item, :door(unit.door))
+    :unit_size => can_reach(item, unit) and not fits_alone(item, unit.room)
+    :no_room => gets_in(item, unit)
   }
 }
 
@@ -53,36 +80,71 @@ pub fn try_unit(unit: Measurements, items: [Item]) -> Verdict {
     :defeated(defeats) => is_explained(unit, items, defeats)
   }
 
+  // If everything gets in, the packing alone decides, and what it leaves over is what's named.
+  claim if every item in items { gets_in(item, unit) } {
+    left_over = pack(items, unit.room).left_over
+    every at, count in left_over {
+      match result {
+        :fits(_) => count == 0
+        :defeated(defeats) => names(defeats, at) == (count > 0)
+          and every defeat in defeats { defeat.item != at or defeat.pieces == count }
+      }
+    }
+  }
+
+  blocked = blocked_items(items, unit)
+  if not blocked.is_empty() { return :defeated(blocked) }
+
+  packing = pack(items, unit.room)
+  if packing.is_complete() {
+    :fits(packing.placements)
+  } else {
+    :defeated(crowded_out(packing.left_over))
+  }
+}
+
+fn blocked_items(items: [Item], unit: Measurements) -> List<Defeat> {
+  claim are_fair(result, items, unit) and are_in_order(result)
+  claim every defeat in result { defeat.obstacle is not :no_room }
+  claim every at, item in items { gets_in(item, unit) or names(result, at) }
+
   var defeats = List<Defeat>()
   for at, item in items {
-    invariant if defeats.is_empty() {
-      every earlier in items[..at] { stops(:no_room, earlier, unit) }
-    }
+    invariant are_fair(defeats, items, unit) and are_in_order(defeats)
+    invariant every defeat in defeats { defeat.item < at and defeat.obstacle is not :no_room }
+    invariant every earlier in 0..at { gets_in(items[earlier], unit) or names(defeats, earlier) }
 
     obstacle = first_obstacle(item, unit) else continue
     defeats.push(Defeat { item: at, pieces: item.quantity, obstacle })
   }
 
-  if not defeats.is_empty() { return :defeated(defeats) }
+  defeats
+}
 
-  packing = pack(items, unit.room)
-  if packing.is_complete() { return :fits(packing.placements) }
+fn crowded_out(left_over: [Size]) -> List<Defeat> {
+  claim are_in_order(result)
+  claim every at, pieces in left_over { pieces == 0 or names(result, at) }
+  claim every defeat in result {
+    defeat.obstacle is :no_room
+      and defeat.pieces > 0
+      and left_over.get(defeat.item) == defeat.pieces
+  }
 
-  for item, pieces in packing.left_over {
-    invariant are_fair(defeats, items, unit)
-    invariant if defeats.is_empty() {
-      every count in packing.left_over[..item] { count == 0 }
-    }
+  var defeats = List<Defeat>()
+  for item, pieces in left_over {
+    invariant are_in_order(defeats)
+    invariant every defeat in defeats { defeat.item < item }
+    invariant every earlier in 0..item { left_over[earlier] == 0 or names(defeats, earlier) }
 
     if pieces > 0 { defeats.push(Defeat { item, pieces, obstacle: :no_room }) }
   }
 
-  :defeated(defeats)
+  defeats
 }
 
 // Returns what would stop the item even if it were the only one.
 fn first_obstacle(item: Item, unit: Measurements) -> Obstacle? {
-  claim stops(result else :no_room, item, unit)
+  claim result != :no_room and stops_first(result else :no_room, item, unit)
 
   if unit.way.find_where(opening => not opening.lets_through(item)) is some(at) {
     return :opening(at)

@@ -20,8 +20,27 @@ pub fn choose(units: [Candidate], items: [Item], wanted: Size) -> Shortlist {
     units.has(miss.unit) and is_explained(miss.unit.measurements, items, miss.defeats)
   }
 
-  claim every miss in result.misses { try_unit(miss.unit.measurements, items) is :defeated(_) }
+  claim every fit in result.fits { try_unit(fit.unit.measurements, items) == :fits(fit.layout) }
+  claim every miss in result.misses {
+    try_unit(miss.unit.measurements, items) == :defeated(miss.defeats)
+  }
+
   claim result.fits.size <= wanted and is_cheapest_first(result.fits)
+
+  // No unit comes twice, and both lists are in order.
+  claim if have_own_ids(units) { result.is_in_order() }
+
+  // A unit that fits is only passed over if there are enough fits without it, none of them dearer.
+  claim every unit in units {
+    result.mentions(unit)
+      or try_unit(unit.measurements, items) is :defeated(_)
+      or (result.fits.size == wanted and every fit in result.fits { not precedes(unit, fit.unit) })
+  }
+
+  // Only the misses that would have saved money are listed.
+  claim if result.fits.last() is some(dearest) {
+    every miss in result.misses { miss.unit.monthly_cents < dearest.unit.monthly_cents }
+  }
 
   // Nobody is offered a unit without hearing about each one that costs less.
   claim every unit in units {
@@ -40,6 +59,8 @@ pub fn choose(units: [Candidate], items: [Item], wanted: Size) -> Shortlist {
   for at, unit in by_price {
     invariant every tried in by_price[..at] { found.mentions(tried) }
     invariant every fit in found.fits { by_price[..at].has(fit.unit) }
+    invariant every miss in found.misses { by_price[..at].has(miss.unit) }
+    invariant if have_own_ids(units) { found.is_in_order() }
 
     if found.fits.size == wanted { break }
     match try_unit(unit.measurements, items) {
@@ -58,6 +79,26 @@ pub fn choose(units: [Candidate], items: [Item], wanted: Size) -> Shortlist {
 spec fn is_cheapest_first(fits: [Fit]) -> Bool {
   every j, later in fits {
     every i in 0..j { fits[i].unit.monthly_cents <= later.unit.monthly_cents }
+  }
+}
+
+pub spec fn have_own_ids(units: [Candidate]) -> Bool {
+  every j, later in units {
+    every i in 0..j { units[i].id != later.id }
+  }
+}
+
+spec fn precedes(a: Candidate, b: Candidate) -> Bool {
+  a.monthly_cents < b.monthly_cents or (a.monthly_cents == b.monthly_cents and a.id < b.id)
+}
+
+spec fn Shortlist.is_in_order(self) -> Bool {
+  fits_are = every j, later in @fits {
+    every i in 0..j { precedes(@fits[i].unit, later.unit) }
+  }
+
+  fits_are and every j, later in @misses {
+    every i in 0..j { precedes(@misses[i].unit, later.unit) }
   }
 }
 

@@ -33,6 +33,14 @@ spec fn are_apart(spaces: [Space]) -> Bool {
   }
 }
 
+// The depth of the part of the unit, in front of all the rows, that's empty from wall to wall.
+pub spec fn Loading.clear_depth(self) -> Int {
+  space = @spaces.last() else return 0
+  size = space.block.size
+  is_whole = not space.is_row and size.width == @room.width and size.height == @room.height
+  if is_whole { size.depth } else { 0 }
+}
+
 pub fn Loading.new(room: Dimensions) -> Loading {
   whole = Space { block: Block { x: 0, y: 0, z: 0, size: room } }
   Loading { room, placements: [], spaces: [whole] }
@@ -44,6 +52,8 @@ pub fn Loading.place(edit self, items: [Item], item: Size, turned: Dimensions, a
   proved require item < items.size and is_allowed_orientation(items[item], turned)
   proved require at < @spaces.size and turned.fits_in(@spaces[at].block.size)
   claim @is_safe(items) and @room == old @room
+  claim @spaces.size >= at and @spaces[..at] == (old @spaces)[..at]
+  claim @clear_depth() >= (old self).clear_depth() - turned.depth
   claim @placements
     == old @placements
       + [Placement { item, block: Block { ..(old @spaces)[at].block, size: turned } }]

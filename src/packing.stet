@@ -1,6 +1,6 @@
 // Packs a customer's list into one unit. This only chooses which piece goes next and how it's
 // turned, since loading.stet keeps the layout's rules whatever is chosen.
-import ./items { Dimensions, Item, is_allowed_orientation }
+import ./items { Dimensions, Item, fits_alone, is_allowed_orientation }
 import ./layouts { Placement, is_layout, is_sound, pieces_of }
 import ./loading { Loading }
 
@@ -18,6 +18,24 @@ spec fn adds_up(placements: [Placement], left_over: [Size], items: [Item]) -> Bo
     and every at, item in items { pieces_of(placements, at) + left_over[at] == item.quantity }
 }
 
+// Whether the unit is deep enough to give every piece a row of its own, however it's turned.
+pub spec fn fits_in_single_file(items: [Item], room: Dimensions) -> Bool {
+  items.sum(item => file_depth(item, room)) <= room.depth
+    and every item in items { fits_alone(item, room) }
+}
+
+spec fn file_depth(item: Item, room: Dimensions) -> Int {
+  claim result >= 1
+
+  item.quantity * row_depth(item, room)
+}
+
+spec fn row_depth(item: Item, room: Dimensions) -> Int {
+  Dimensions { width, depth, height } = item.size
+  longest = if item.upright { max(width, depth) } else { max(max(width, depth), height) }
+  min(longest, room.depth)
+}
+
 // Which items are placed first. Sturdy ones make a base for the fragile ones, but may break up the
 // floor that a large fragile one needs.
 type Order = sturdy_first | largest_first
@@ -30,6 +48,7 @@ type Stance = most_pieces | narrow | shallow
 pub fn pack(items: [Item], room: Dimensions) -> Packing {
   claim result.accounts_for(items, room)
   claim result.is_complete() == is_layout(result.placements, items, room)
+  claim if fits_in_single_file(items, room) { result.is_complete() }
 
   var best = Packing { placements: [], left_over: quantities(items) }
   for order in Order.all {
@@ -45,33 +64,75 @@ pub fn pack(items: [Item], room: Dimensions) -> Packing {
 
 fn quantities(items: [Item]) -> List<Size> { items.map(item => Size(item.quantity)) }
 
-// Puts each piece in the first space that can hold it.
 fn pack_once(items: [Item], room: Dimensions, order: Order, stance: Stance) -> Packing {
   claim result.accounts_for(items, room)
+  claim if fits_in_single_file(items, room) { result.is_complete() }
 
   var loading = Loading(room), left_over = quantities(items)
-  for item in order.arrange(items) {
+  in_order = order.arrange(items)
+  spec depths = in_order.map(item => file_depth(items[item], room))
+  prove depths.sum() == items.sum(item => file_depth(item, room))
+  for done, item in in_order {
     invariant adds_up(loading.placements, left_over, items)
-
-    (listed, orientations) = (items[item], items[item].orientations())
-
-    // A space that's too small for one piece is too small for the next, so it's only tried once.
-    var at: Size = 0
-    while left_over[item] > 0 {
-      invariant adds_up(loading.placements, left_over, items)
-
-      at += loading.spaces[at..].find_where(space => listed.fits_in(space.block.size)) else break
-      turned = stance.choose(orientations, loading.spaces[at].block.size, left_over[item])
-      loading.place(items, item, turned, at)
-      left_over[item] -= 1
+    invariant every later in in_order[done..] { left_over[later] == items[later].quantity }
+    invariant if fits_in_single_file(items, room) {
+      depths[done..].sum() <= loading.clear_depth()
+        and every earlier in in_order[..done] { left_over[earlier] == 0 }
     }
+
+    left_over[item] = load_item(edit loading, items, item, stance)
   }
 
   Packing { placements: loading.placements, left_over }
 }
 
+// Puts each of the item's pieces in the first space that can hold it, and returns how many are
+// left.
+fn load_item(edit loading: Loading, items: [Item], item: Size, stance: Stance) -> Size {
+  proved require loading.is_safe(items) and item < items.size
+  claim loading.is_safe(items) and loading.room == old loading.room
+  claim every other in 0..items.size {
+    added = pieces_of(loading.placements, other) - pieces_of(old loading.placements, other)
+    added == if other == item { items[item].quantity - result } else { 0 }
+  }
+
+  // A piece is only left over if no space could hold it.
+  claim result == 0
+    or every space in loading.spaces { not fits_alone(items[item], space.block.size) }
+
+  spec to_spare = (old loading).clear_depth() - file_depth(items[item], (old loading).room)
+  claim loading.clear_depth() >= to_spare
+  claim if to_spare >= 0 and fits_alone(items[item], loading.room) { result == 0 }
+
+  (listed, orientations) = (items[item], items[item].orientations())
+
+  // A space that's too small for one piece is too small for the next, so it's only tried once.
+  var left: Size = listed.quantity, at: Size = 0
+  while left > 0 {
+    invariant loading.is_safe(items) and loading.room == old loading.room
+    invariant every other in 0..items.size {
+      added = pieces_of(loading.placements, other) - pieces_of(old loading.placements, other)
+      added == if other == item { listed.quantity - left } else { 0 }
+    }
+
+    invariant at <= loading.spaces.size
+    invariant every space in loading.spaces[..at] { not fits_alone(listed, space.block.size) }
+    invariant loading.clear_depth() >= to_spare + left * row_depth(listed, loading.room)
+
+    at += loading.spaces[at..].find_where(space => listed.fits_in(space.block.size)) else break
+    turned = stance.choose(orientations, loading.spaces[at].block.size, left)
+    prove turned.depth <= row_depth(listed, loading.room)
+    loading.place(items, item, turned, at)
+    left -= 1
+  }
+
+  left
+}
+
 // Returns the items' positions in the list.
 fn Order.arrange(self, items: [Item]) -> List<Size> {
+  claim is_permutation(result, range_list(0, items.size))
+
   List.filled_by(items.size, at => Size(at)).sorted_by(at => {
     item = items[at]
     waits = self is :sturdy_first and item.strength is :fragile

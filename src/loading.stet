@@ -69,7 +69,7 @@ pub fn Loading.place(edit self, items: [Item], item: Size, turned: Dimensions, a
 // ## What's left of a space, once a piece is in its corner
 
 // The top comes first, so that it's filled first.
-fn Space.around(self, piece: Block, strength: Strength) -> List<Space> {
+inline fn Space.around(self, piece: Block, strength: Strength) -> List<Space> {
   var spaces = List<Space>()
   if strength is :bears_weight and @above(piece) is some(rest) { spaces.push(rest) }
   if @right_of(piece) is some(rest) { spaces.push(rest) }
@@ -77,7 +77,7 @@ fn Space.around(self, piece: Block, strength: Strength) -> List<Space> {
   spaces
 }
 
-fn Space.in_front_of(self, piece: Block) -> Space? {
+inline fn Space.in_front_of(self, piece: Block) -> Space? {
   depth = try Inches.of(@block.size.depth - piece.size.depth)
   width = if @is_row { piece.size.width } else { @block.size.width }
   Space {
@@ -85,14 +85,14 @@ fn Space.in_front_of(self, piece: Block) -> Space? {
   }
 }
 
-fn Space.right_of(self, piece: Block) -> Space? {
+inline fn Space.right_of(self, piece: Block) -> Space? {
   width = try Inches.of(@block.size.width - piece.size.width)
   depth = if @is_row { @block.size.depth } else { piece.size.depth }
   size = Dimensions { ..@block.size, width, depth }
   Space { block: Block { ..@block, x: piece.right(), size }, is_row: true }
 }
 
-fn Space.above(self, piece: Block) -> Space? {
+inline fn Space.above(self, piece: Block) -> Space? {
   height = try Inches.of(@block.size.height - piece.size.height)
   Space { block: Block { ..piece, z: piece.top(), size: Dimensions { ..piece.size, height } } }
 }

@@ -1,19 +1,23 @@
 // Packs a customer's list into one unit. This only chooses which piece goes next and how it's
 // turned, since loading.stet keeps the layout's rules whatever is chosen.
-import ./items { Dimensions, Item, fits_alone, is_allowed_orientation }
+import ./items { Dimensions, Item, fits_alone, is_allowed_orientation, max_pieces }
 import ./layouts { Placement, is_layout, is_sound, pieces_of }
 import ./loading { Loading }
 
+pub type PieceCount = Int where 0 <= it <= max_pieces
+
 // `left_over` has, for each item, the number of its pieces that found no place.
-pub data Packing { placements: List<Placement>, left_over: List<Size> }
+pub data Packing { placements: List<Placement>, left_over: List<PieceCount> }
 
 pub fn Packing.is_complete(self) -> Bool { @left_over.all(count => count == 0) }
+
+fn Packing.pieces_left(self) -> Int { @left_over.sum(count => Int(count)) }
 
 pub spec fn Packing.accounts_for(self, items: [Item], room: Dimensions) -> Bool {
   is_sound(@placements, items, room) and adds_up(@placements, @left_over, items)
 }
 
-spec fn adds_up(placements: [Placement], left_over: [Size], items: [Item]) -> Bool {
+spec fn adds_up(placements: [Placement], left_over: [PieceCount], items: [Item]) -> Bool {
   left_over.size == items.size
     and every at, item in items { pieces_of(placements, at) + left_over[at] == item.quantity }
 }
@@ -46,6 +50,8 @@ type Stance = most_pieces | narrow | shallow
 // Tries each order with each stance. Returns the first packing that's complete, or else the one
 // that leaves the fewest pieces over.
 pub fn pack(items: [Item], room: Dimensions) -> Packing {
+  claim never panics
+  claim terminates
   claim result.accounts_for(items, room)
   claim result.is_complete() == is_layout(result.placements, items, room)
   claim if fits_in_single_file(items, room) { result.is_complete() }
@@ -55,14 +61,14 @@ pub fn pack(items: [Item], room: Dimensions) -> Packing {
     for stance in Stance.all {
       packing = pack_once(items, room, order, stance)
       if packing.is_complete() { return packing }
-      if packing.left_over.sum() < best.left_over.sum() { best = packing }
+      if packing.pieces_left() < best.pieces_left() { best = packing }
     }
   }
 
   best
 }
 
-fn quantities(items: [Item]) -> List<Size> { items.map(item => Size(item.quantity)) }
+fn quantities(items: [Item]) -> List<PieceCount> { items.map(item => PieceCount(item.quantity)) }
 
 fn pack_once(items: [Item], room: Dimensions, order: Order, stance: Stance) -> Packing {
   claim result.accounts_for(items, room)
@@ -88,7 +94,7 @@ fn pack_once(items: [Item], room: Dimensions, order: Order, stance: Stance) -> P
 
 // Puts each of the item's pieces in the first space that can hold it, and returns how many are
 // left.
-fn load_item(edit loading: Loading, items: [Item], item: Size, stance: Stance) -> Size {
+fn load_item(edit loading: Loading, items: [Item], item: Size, stance: Stance) -> PieceCount {
   proved require loading.is_safe(items) and item < items.size
   claim loading.is_safe(items) and loading.room == old loading.room
   claim every other in 0..items.size {
@@ -107,7 +113,7 @@ fn load_item(edit loading: Loading, items: [Item], item: Size, stance: Stance) -
   (listed, orientations) = (items[item], items[item].orientations())
 
   // A space that's too small for one piece is too small for the next, so it's only tried once.
-  var left: Size = listed.quantity, at: Size = 0
+  var left: PieceCount = listed.quantity, at: Size = 0
   while left > 0 {
     invariant loading.is_safe(items) and loading.room == old loading.room
     invariant every other in 0..items.size {

@@ -12,6 +12,8 @@ pub data Shortlist { fits: List<Fit>, misses: List<Miss> }
 // Returns up to `wanted` fits, and the misses that the customer would ask about. Both are in order
 // of price, and then of id.
 pub fn choose(units: [Candidate], items: [Item], wanted: Size) -> Shortlist {
+  claim never panics
+  claim terminates
   claim every fit in result.fits {
     units.has(fit.unit) and takes_everything(fit.unit.measurements, items, fit.layout)
   }

@@ -2,7 +2,7 @@
 import ./items { Dimensions, Item, fits_alone }
 import ./layouts { Placement, is_layout }
 import ./openings { Door, Opening, can_pass }
-import ./packing { pack }
+import ./packing { PieceCount, pack }
 
 // `way` has the doors and elevators between the street and the unit's own door.
 pub data Measurements { way: List<Opening>, door: Door, room: Dimensions }
@@ -75,6 +75,8 @@ spec fn stops_first(obstacle: Obstacle, item: Item, unit: Measurements) -> Bool 
 }
 
 pub fn try_unit(unit: Measurements, items: [Item]) -> Verdict {
+  claim never panics
+  claim terminates
   claim match result {
     :fits(layout) => takes_everything(unit, items, layout)
     :defeated(defeats) => is_explained(unit, items, defeats)
@@ -121,7 +123,7 @@ fn blocked_items(items: [Item], unit: Measurements) -> List<Defeat> {
   defeats
 }
 
-fn crowded_out(left_over: [Size]) -> List<Defeat> {
+fn crowded_out(left_over: [PieceCount]) -> List<Defeat> {
   claim are_in_order(result)
   claim every at, pieces in left_over { pieces == 0 or names(result, at) }
   claim every defeat in result {

@@ -5,11 +5,11 @@ import server/http { Anyone }
 import server/rate
 import server/verbs { Verbs }
 import ./items { Dimensions, Item, max_pieces }
-import ./layouts { Block }
+import ./layouts { Block, Placement }
 import ./names { Name }
 import ./opening_routes { NamedOpening }
-import ./shortlist { Fit, Miss }
-import ./trials { Obstacle }
+import ./shortlist { Candidate, Fit, Miss, have_own_ids }
+import ./trials { Defeat, Obstacle }
 import ./vacancies { Vacancy }
 
 pub fn add_routes(edit router: http.Router<Text>) {
@@ -49,19 +49,53 @@ fn search(_: Anyone<Searches>, request: http.Request, asked: Search) -> http.Res
   http.json(200, request.compute(() => json.encode(asked.results(rows.joined()))))
 }
 
-fn Search.results(self, vacant: [Vacancy]) -> Results {
-  found = shortlist.choose(vacant.map(Vacancy.candidate), @items, @max_fits)
+// This shows what `choose` returns for all of the vacant units, so its claims hold of the reply.
+fn Search.results(self, vacant: Map<Int, Vacancy>) -> Results {
+  proved require every id, unit in vacant { unit.id == id }
+  claim never panics
+  spec chosen = shortlist.choose(candidates(vacant), @items, @max_fits)
+  claim result.fits.size == chosen.fits.size
+  claim every at, view in result.fits { view.shows(chosen.fits[at], @items) }
+  claim result.miss_count == chosen.misses.size
+  claim result.misses.size == min(max(result.miss_count - @skip_misses, 0), 100)
+  claim every at, view in result.misses { view.shows(chosen.misses[@skip_misses + at], @items) }
+  claim every view in result.fits { identical(vacant.get(view.unit.id), some(view.unit)) }
+  claim every view in result.misses { identical(vacant.get(view.unit.id), some(view.unit)) }
+
+  found = shortlist.choose(candidates(vacant), @items, @max_fits)
   misses = found.misses[min(@skip_misses, found.misses.size)..].first_items(misses_per_reply)
-  by_id = Map.of(vacant, unit => (unit.id, unit))
   Results {
-    fits: found.fits.map(fit => show_fit(fit, by_id[fit.unit.id], @items)),
-    misses: misses.map(miss => show_miss(miss, by_id[miss.unit.id], @items)),
+    fits: found.fits.map(fit => show_fit(fit, vacant[fit.unit.id], @items)),
+    misses: misses.map(miss => show_miss(miss, vacant[miss.unit.id], @items)),
     miss_count: found.misses.size,
   }
 }
 
+fn candidates(vacant: Map<Int, Vacancy>) -> List<Candidate> {
+  proved require every id, unit in vacant { unit.id == id }
+  claim have_own_ids(result)
+  claim every _, unit in vacant {
+    any candidate in result { unit.is_tried_as(candidate) }
+  }
+
+  claim every candidate in result {
+    vacant.get(candidate.id) is some(unit) and unit.is_tried_as(candidate)
+  }
+
+  vacant.map((_, unit) => unit.candidate())
+}
+
 data FitView { unit: Vacancy, layout: List<PlacementView> }
 data PlacementView { item: Int, name: Text, x: Int, y: Int, z: Int, size: Dimensions }
+
+spec fn FitView.shows(self, fit: Fit, belongings: [Item]) -> Bool {
+  @unit.is_tried_as(fit.unit) and @layout.size == fit.layout.size and every at, shown in @layout {
+    Placement { item, block } = fit.layout[at]
+    (shown.item, shown.x, shown.y, shown.z) == (item, block.x, block.y, block.z)
+      and shown.size == block.size
+      and belongings.get(item)?.name == shown.name
+  }
+}
 
 fn show_fit(fit: Fit, unit: Vacancy, belongings: [Item]) -> FitView {
   layout = fit.layout.map(piece => {
@@ -75,6 +109,28 @@ fn show_fit(fit: Fit, unit: Vacancy, belongings: [Item]) -> FitView {
 data MissView { unit: Vacancy, defeated_by: List<DefeatView> }
 data DefeatView { item: Int, name: Text, pieces: Int, reason: Reason, opening: NamedOpening? }
 type Reason = opening | unit_door | unit_size | no_room
+
+spec fn MissView.shows(self, miss: Miss, belongings: [Item]) -> Bool {
+  @unit.is_tried_as(miss.unit)
+    and @defeated_by.size == miss.defeats.size
+    and every at, shown in @defeated_by {
+      Defeat { item, pieces, obstacle } = miss.defeats[at]
+      (shown.item, shown.pieces) == (item, pieces)
+        and belongings.get(item)?.name == shown.name
+        and shown.blames(obstacle, @unit.way)
+    }
+}
+
+spec fn DefeatView.blames(self, obstacle: Obstacle, way: [NamedOpening]) -> Bool {
+  match (@reason, @opening) {
+    (:opening, some(named)) =>
+      obstacle is :opening(at) and at < way.size and identical(way[at], named)
+    (:unit_door, none) => obstacle is :unit_door
+    (:unit_size, none) => obstacle is :unit_size
+    (:no_room, none) => obstacle is :no_room
+    else => false
+  }
+}
 
 table reason_for(obstacle: Obstacle) -> Reason {
   :opening(_) => :opening

@@ -27,9 +27,19 @@ pub data Vacancy is Json {
 }
 
 pub fn Vacancy.candidate(self) -> Candidate {
+  claim @is_tried_as(result)
+
   way = @way.map(named => named.opening.value)
   measurements = Measurements { way, door: @door, room: @size }
   Candidate { id: @id, monthly_cents: @monthly_cents, measurements }
+}
+
+// Whether the candidate has the price and the measurements that the customer is shown.
+pub spec fn Vacancy.is_tried_as(self, candidate: Candidate) -> Bool {
+  Measurements { way, door, room } = candidate.measurements
+  (candidate.id, candidate.monthly_cents, door, room) == (@id, @monthly_cents, @door, @size)
+    and way.size == @way.size
+    and every at, opening in way { opening == @way[at].opening.value }
 }
 
 data UnitAndWay is Row { unit: VacantUnit, way: List<Int> }
@@ -41,11 +51,13 @@ pub type Rows {
   opening_of: Map<Int, NamedOpening>,
 }
 
-pub fn Rows.joined(self) -> List<Vacancy> {
-  @units.map(found => {
+pub fn Rows.joined(self) -> Map<Int, Vacancy> {
+  claim every id, unit in result { unit.id == id }
+
+  Map.of(@units, found => {
     VacantUnit { id, facility_id, label, monthly_cents, size, door } = found.unit
     way = found.way.map(opening_id => @opening_of[opening_id])
-    Vacancy { id, label, monthly_cents, size, door, way, facility: @facility_of[facility_id] }
+    (id, Vacancy { id, label, monthly_cents, size, door, way, facility: @facility_of[facility_id] })
   })
 }
 

@@ -2,6 +2,7 @@ import json
 import server/access_test { Customer }
 import server/request_search
 import server/scenarios
+import server/two_worlds
 import ./samples { item, size }
 import ./scenes { with_server }
 
@@ -52,4 +53,36 @@ test "each route keeps managers apart" {
 test "no request makes the server panic or fail" (seed: request_search.Seed) {
   set_time_limit(5m)
   request_search.run(with_server, seed, set_up_manager)
+}
+
+// The access test leaves out the public routes, since they show every manager's rows.
+test "nobody else can tell anything about a unit that's let" {
+  set_time_limit(5m)
+  two_worlds.run(with_server, worlds => {
+    (ann, bo) = (scenes.add_manager("ann"), scenes.add_manager("bo"))
+    facility = scenes.add_facility(ann)
+    way = [scenes.add_opening(ann, facility, scenes.lift)]
+    _ = scenes.add_unit(ann, facility, scenes.NewUnit { label: "vacant" })
+    cheap = scenes.NewUnit { label: "cheap", monthly_cents: 1, way, vacant: false }
+    dear = scenes.NewUnit { label: "dear", size: size(300, 300, 96), vacant: false }
+    outsiders = [bo, scenes.admin(), scenarios.anonymous()]
+    _ = worlds.secretly_either(
+      owner: ann,
+      outsiders,
+      () => scenes.post_unit(ann, facility, cheap),
+      () => scenes.post_unit(ann, facility, dear),
+    )
+
+    for outsider in outsiders {
+      search(outsider, facility)
+
+      // The elevator is only on a way in one of the worlds.
+      _ = outsider.put("/openings/{way[0]}", scenes.front_door)
+      _ = outsider.delete("/openings/{way[0]}")
+      _ = outsider.delete("/facilities/{facility}")
+    }
+
+    _ = scenes.post_unit(bo, facility, cheap)
+    _ = scenes.post_unit(bo, scenes.add_facility(bo), scenes.NewUnit { label: "cheap" })
+  })
 }

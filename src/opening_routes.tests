@@ -1,4 +1,5 @@
 import keys
+import tasks
 import server/scenarios
 import ./scenes { front_door, lift, with_server }
 
@@ -37,5 +38,18 @@ test "an opening needs a facility, and all of its measurements in whole inches" 
     ] {
       expect ann.post("/facilities/{facility}/openings", body).status() == 400
     }
+  })
+}
+
+test "of two requests for a facility's last opening, only one succeeds" {
+  nearly_full: Sql = """
+    insert into facility (manager_id, name, address, city, city_key) values (1, 'a', 'a', 'a', 'a');
+    insert into opening (facility_id, name, door_width, door_height)
+    select 1, 'a', 9, 9 from generate_series(1, 499)
+    """
+
+  scenes.with_rows([nearly_full], () => {
+    statuses = tasks.map_index(2, _ => scenes.admin().post("/facilities/1/openings", lift).status())
+    expect statuses.sorted() == [201, 409]
   })
 }

@@ -82,3 +82,69 @@ test "a retry adds one whole unit, even if a reply is lost" {
     expect listed.int_at("items.size") == 1 and listed.json_at("items.0.way") == "[1]"
   })
 }
+
+test "another manager gets 404 for each record, even the admin, and changes nothing" {
+  with_server(() => {
+    ann = add_manager("ann")
+    facility = add_facility(ann)
+    _ = add_opening(ann, facility, lift)
+    _ = scenes.add_unit(ann, facility, NewUnit { label: "A1" })
+    paths = ["/facilities", "/facilities/1/openings", "/facilities/1/units"]
+    before = paths.map(path => ann.get(path).body)
+    for other in [add_manager("bo"), scenes.admin()] {
+      for reply in [
+        other.patch("/facilities/1", `{"city":"Reno"}`),
+        other.delete("/facilities/1"),
+        other.get("/facilities/1/openings"),
+        other.post("/facilities/1/openings", front_door),
+        other.put("/openings/1", front_door),
+        other.delete("/openings/1"),
+        other.get("/facilities/1/units"),
+        post_unit(other, facility, NewUnit { label: "A1" }),
+        other.get("/units/1"),
+        other.patch("/units/1", `{"vacant":false}`),
+        other.delete("/units/1"),
+      ] {
+        expect reply.status() == 404
+      }
+
+      // Ann couldn't delete her opening while it was on another manager's way.
+      expect post_unit(other, add_facility(other), NewUnit { label: "B1", way: [1] }).status()
+        == 400
+    }
+
+    expect paths.map(path => ann.get(path).body) == before
+  })
+}
+
+test "a way has at most 20 openings, and keeps a new order" {
+  with_server(() => {
+    ann = add_manager("ann")
+    facility = add_facility(ann)
+    way = List.filled_by(21, _ => add_opening(ann, facility, lift))
+    expect post_unit(ann, facility, NewUnit { label: "A1", way }).status() == 400
+    expect post_unit(ann, facility, NewUnit { label: "A1", way: way[..20] }).status() == 201
+    for new in ["[1,2]", "[2,1]"] {
+      expect ann.patch("/units/1", "\{\"way\":{new}\}").status() == 200
+      expect ann.get("/units/1").json_at("way") == new
+    }
+  })
+}
+
+// If both succeeded, a customer could be offered a unit without one of its openings being checked.
+test "an opening is either deleted or put on a way, when both are asked at once" {
+  set_time_limit(120s)
+  with_server(() => {
+    ann = add_manager("ann")
+    facility = add_facility(ann)
+    _ = add_opening(ann, facility, lift)
+    _ = scenes.add_unit(ann, facility, NewUnit { label: "A1" })
+    statuses = simulate(only: [], () => tasks.map_index(2, i => {
+      reply = if i == 0 { ann.patch("/units/1", `{"way":[1]}`) } else { ann.delete("/openings/1") }
+      reply.status()
+    }))
+
+    is_on_way = ann.get("/units/1").json_at("way") == "[1]"
+    expect statuses == if is_on_way { [200, 409] } else { [400, 204] }
+  })
+}

@@ -1,0 +1,79 @@
+// The routes check these things first, so only plain statements can show that the database would
+// refuse them too, from a route that's added later or from another program.
+import keys
+import sql
+import server/db
+import server/scenarios
+import server/test_db
+import ./scenes
+
+with scenarios
+with Keys, keys.KeyChecks = scenes.test_keys()
+
+// Unit 1 is behind opening 1, in facility 1. Opening 2 is in another facility.
+const two_facilities: Sql = """
+  insert into facility (manager_id, name, address, city, city_key)
+  values (1, 'a', 'a', 'a', 'a'), (1, 'b', 'b', 'b', 'b');
+  insert into opening (facility_id, name, door_width, door_height, cab_width, cab_depth, cab_height)
+  values (1, 'a', 9, 9, 9, 9, 9), (2, 'b', 9, 9, 9, 9, 9);
+  insert into unit
+    (facility_id, label, width, depth, height, door_width, door_height, monthly_cents, vacant)
+  values (1, 'a', 9, 9, 9, 1, 1, 0, true);
+  insert into way_step (facility_id, unit_id, position, opening_id) values (1, 1, 0, 1)
+  """
+
+// Postgres's codes for a broken constraint begin with 23. Any other failure fails the test.
+fn is_saved(statement: Sql) -> Bool {
+  with db.Pool = db.new_pool(), db.Db = test_db.of_scene() {
+    changed = db.execute(db.unchecked(statement)) catch e {
+      expect e.code.starts_with("23")
+      return false
+    }
+
+    changed > 0
+  }
+}
+
+const opening_sides: [Literal] = [
+  "door_width", "door_height", "cab_width", "cab_depth", "cab_height",
+]
+
+const unit_sides: [Literal] = ["width", "depth", "height"]
+
+test "the database keeps every measurement in range" {
+  scenes.with_rows([two_facilities], () => {
+    for column in opening_sides {
+      for inches in [0, 1, 10_000, 10_001] {
+        expect is_saved("update opening set {Sql.name(column)} = {inches}")
+          == (1 <= inches <= 10_000)
+      }
+    }
+
+    for column in unit_sides {
+      for inches in [0, 1, 10_000, 10_001] {
+        expect is_saved("update unit set {Sql.name(column)} = {inches}") == (1 <= inches <= 10_000)
+      }
+    }
+
+    expect is_saved("update unit set width = 9, height = 9")
+    for column in opening_sides[..2] {
+      for inches in [0, 1, 9, 10] {
+        expect is_saved("update unit set {Sql.name(column)} = {inches}") == (1 <= inches <= 9)
+      }
+    }
+
+    expect not is_saved("update unit set monthly_cents = -1")
+    expect not is_saved("update opening set cab_depth = null")
+  })
+}
+
+test "the database keeps a way to existing openings of its unit's facility" {
+  scenes.with_rows([two_facilities], () => {
+    expect not is_saved("update way_step set opening_id = 2")
+    expect not is_saved("update way_step set opening_id = 2, facility_id = 2")
+    expect not is_saved("update opening set facility_id = 2")
+    expect not is_saved("update unit set facility_id = 2")
+    expect not is_saved("delete from opening where id = 1")
+    expect is_saved("delete from opening where id = 2")
+  })
+}

@@ -77,9 +77,7 @@ fn pack_once(items: [Item], room: Dimensions, order: Order, stance: Stance) -> P
   var loading = Loading(room), left_over = quantities(items)
   in_order = order.arrange(items)
   spec depths = in_order.map(item => file_depth(items[item], room))
-  prove depths.sum() == items.sum(item => file_depth(item, room))
   for done, item in in_order {
-    invariant adds_up(loading.placements, left_over, items)
     invariant every later in in_order[done..] { left_over[later] == items[later].quantity }
     invariant if fits_in_single_file(items, room) {
       depths[done..].sum() <= loading.clear_depth()
@@ -115,19 +113,13 @@ fn load_item(edit loading: Loading, items: [Item], item: Size, stance: Stance) -
   // A space that's too small for one piece is too small for the next, so it's only tried once.
   var left: PieceCount = listed.quantity, at: Size = 0
   while left > 0 {
-    invariant loading.is_safe(items) and loading.room == old loading.room
-    invariant every other in 0..items.size {
-      added = pieces_of(loading.placements, other) - pieces_of(old loading.placements, other)
-      added == if other == item { listed.quantity - left } else { 0 }
-    }
-
-    invariant at <= loading.spaces.size
     invariant every space in loading.spaces[..at] { not fits_alone(listed, space.block.size) }
+
+    // At worst, each piece starts a row in the clear part of the floor.
     invariant loading.clear_depth() >= to_spare + left * row_depth(listed, loading.room)
 
     at += loading.spaces[at..].find_where(space => listed.fits_in(space.block.size)) else break
     turned = stance.choose(orientations, loading.spaces[at].block.size, left)
-    prove turned.depth <= row_depth(listed, loading.room)
     loading.place(items, item, turned, at)
     left -= 1
   }

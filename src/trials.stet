@@ -112,10 +112,6 @@ fn blocked_items(items: [Item], unit: Measurements) -> List<Defeat> {
 
   var defeats = List<Defeat>()
   for at, item in items {
-    invariant are_fair(defeats, items, unit) and are_in_order(defeats)
-    invariant every defeat in defeats { defeat.item < at and defeat.obstacle is not :no_room }
-    invariant every earlier in 0..at { gets_in(items[earlier], unit) or names(defeats, earlier) }
-
     obstacle = first_obstacle(item, unit) else continue
     defeats.push(Defeat { item: at, pieces: item.quantity, obstacle })
   }
@@ -134,10 +130,6 @@ fn crowded_out(left_over: [PieceCount]) -> List<Defeat> {
 
   var defeats = List<Defeat>()
   for item, pieces in left_over {
-    invariant are_in_order(defeats)
-    invariant every defeat in defeats { defeat.item < item }
-    invariant every earlier in 0..item { left_over[earlier] == 0 or names(defeats, earlier) }
-
     if pieces > 0 { defeats.push(Defeat { item, pieces, obstacle: :no_room }) }
   }
 

@@ -19,10 +19,12 @@
 - A stacked piece has its whole base on one other piece. Several may share one top, but none bridges two.
 - A layout leaves no aisle. Each piece is listed after the one that it stands on, but that isn't an order for carrying them in.
 - Units of the same price are in order of id.
+- A miss names every item that can't get in, in the order of the customer's list.
 - An item is named with only the first thing that stops it. If any item can't get into a unit, the rest aren't packed there, so `no_room` never comes with another reason.
 - A city matches whatever its case, and spaces around it are ignored. An unknown city or facility has no units.
 - A unit's door can't be wider or higher than the unit, and its label is unique in its facility (409).
 - A way can only have openings of the unit's own facility (400).
 - An opening can't be deleted while it's on a way, nor a facility while it has openings or units (409).
 - Another manager's records get 404, even for the admin.
+- Only its manager can see a unit that's let.
 - A search reserves nothing. A manager marks a unit as let by setting `vacant` to false.

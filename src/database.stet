@@ -78,5 +78,12 @@ pub Migrations is db.Schema {
         create index way_step_by_opening on way_step (opening_id)
         """,
     ),
+    db.step(
+      "end_stored_admin_token",
+      """
+        update manager set token_hash = null where id = 1;
+        alter table manager add constraint no_stored_admin_token check (id <> 1 or token_hash is null)
+        """,
+    ).ignorable(),
   ]
 }

@@ -5,6 +5,7 @@ import sql
 import server/db
 import server/scenarios
 import server/test_db
+import ./main
 import ./scenes
 
 with scenarios
@@ -75,5 +76,18 @@ test "the database keeps a way to existing openings of its unit's facility" {
     expect not is_saved("update unit set facility_id = 2")
     expect not is_saved("delete from opening where id = 1")
     expect is_saved("delete from opening where id = 2")
+  })
+}
+
+test "the database keeps no token for the admin, even one from before that rule" {
+  tokens: Sql = """
+    update manager set token_hash = 'a';
+    insert into manager (name, token_hash) values ('ann', 'b')
+    """
+
+  test_db.run(main.main, Migrations.steps[..6], inserts: [tokens], () => {
+    expect test_db.rows("select name from manager where token_hash is not null") == [["ann"]]
+    expect not is_saved("update manager set token_hash = 'c' where name = 'admin'")
+    expect is_saved("update manager set token_hash = 'c' where name = 'ann'")
   })
 }

@@ -1,4 +1,5 @@
 // The admin adds managers, and hands out their tokens.
+import error
 import json { Json }
 import sql { Row }
 import server/auth
@@ -31,6 +32,10 @@ fn add_manager(admin: Admin, edit tx: Tx, new: NewManager) -> Created<Added> {
 
 // The manager's last token stops working.
 fn replace_token(admin: Admin, edit tx: Tx, id: Int) -> http.Response {
+  if id == access.admin_id {
+    fail error.conflict("the admin's token is the setting ADMIN_TOKEN, so change it there")
+  }
+
   token = auth.new_token()
   tx.must_change("update {access.managers(admin)} set token_hash = {token.hash} where id = {id}")
   http.json_with_token(201, "token", token)

@@ -27,19 +27,12 @@ test "only the admin hands out tokens, and a new token ends the last one" {
 test "a new ADMIN_TOKEN shuts the last one's holder out of the admin's facilities" {
   with_server(() => {
     facility = scenes.add_facility(scenes.admin())
-    var last_admin: List<scenarios.TestClient> = [scenes.admin()]
-    spare = scenes.admin().post("/managers/1/token", "")
-    if spare.status() == 201 {
-      last_admin.push(scenes.with_token("spare", spare.text_at("token")))
-    }
+    expect scenes.admin().post("/managers/1/token", "").status() == 409
 
     kill()
     Keys.put("ADMIN_TOKEN", "the next admin's token")
     start([])
-    for client in last_admin {
-      expect client.delete("/facilities/{facility}").status() == 401
-    }
-
+    expect scenes.admin().delete("/facilities/{facility}").status() == 401
     next_admin = scenes.with_token("next", "the next admin's token")
     expect next_admin.delete("/facilities/{facility}").status() == 204
   })

@@ -9,18 +9,23 @@ TOKEN = "the-admin-token-for-this-script"
 SIDES = ("width", "depth", "height")
 
 
-def call(path, body=None):
+def call(path, body=None, customer=1):
+    """Each customer has an address of their own, which is given as a proxy would give it."""
     request = urllib.request.Request(
         os.environ["URL"] + path,
         data=None if body is None else json.dumps(body).encode(),
-        headers={"authorization": f"Bearer {TOKEN}", "content-type": "application/json"},
+        headers={
+            "authorization": f"Bearer {TOKEN}",
+            "content-type": "application/json",
+            "x-forwarded-for": f"192.0.2.{customer}",
+        },
     )
     with urllib.request.urlopen(request, timeout=120) as reply:
         return reply.read()
 
 
-def post(path, body):
-    return json.loads(call(path, body))
+def post(path, body, customer=1):
+    return json.loads(call(path, body, customer))
 
 
 def wait_for_server():
@@ -44,7 +49,7 @@ def sql(statements):
 
 
 def run(script):
-    env = {**os.environ, "ADMIN_TOKEN": TOKEN}
+    env = {**os.environ, "ADMIN_TOKEN": TOKEN, "STET_BEHIND_PROXY": "http"}
     with subprocess.Popen([os.environ["PROGRAM"]], env=env) as server:
         try:
             wait_for_server()

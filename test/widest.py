@@ -1,5 +1,7 @@
 #!/usr/bin/env -S python3 -B
-"""Runs the search that reads the most from the database."""
+"""Runs the searches that read the most from the database, alone and several at once."""
+from concurrent.futures import ThreadPoolExecutor
+
 from server import post, run, size, sql
 
 UNITS, WAY = 5000, 20
@@ -29,16 +31,20 @@ def add_city(city, facilities):
         insert into way_step (facility_id, unit_id, position, opening_id) select * from step""")
 
 
-def search(city):
-    found = post("/search", {"items": CRATES, "city": city})
+def search(city, customer):
+    found = post("/search", {"items": CRATES, "city": city}, customer)
     assert found["fits"] == [] and found["miss_count"] == UNITS, found["miss_count"]
     shown = {opening["id"] for miss in found["misses"] for opening in miss["unit"]["way"]}
     assert len(shown) == 100 * WAY
 
 
 def main():
-    add_city("wide", facilities=200)
-    search("wide")
+    # The fewest facilities that may have so many openings, and the most that a search can cover.
+    for city, facilities in [("few", 200), ("many", UNITS)]:
+        add_city(city, facilities)
+        search(city, customer=1)
+        with ThreadPoolExecutor(3) as pool:
+            list(pool.map(search, [city] * 3, [1, 2, 3]))
 
 
 run(main)

@@ -13,8 +13,10 @@ import ./trials { Defeat, Obstacle }
 import ./vacancies { Vacancy }
 
 pub fn add_routes(edit router: http.Router<Text>) {
-  // The largest search computes for seconds, so it runs behind other callers' requests.
-  options = http.Options { max_body: 512 << 10, memory: 512 << 20, slow: :cut }
+  // The largest search computes for seconds, so it runs behind other callers' requests. Reading
+  // the most rows can take over the usual 250 ms, and can't go in `compute`. Keep `cpu` low, since
+  // a search only gives way to others once it has passed that.
+  options = http.Options { max_body: 512 << 10, memory: 512 << 20, cpu: 1s, slow: :cut }
   router.with(options, group => group.read("POST /search", search))
 }
 
@@ -44,8 +46,8 @@ fn search(_: Anyone<Searches>, request: http.Request, asked: Search) -> http.Res
   // The snapshot ends before the packing starts, so that a long search holds no connection.
   rows = db.snapshot(tx => vacancies.find(edit tx, asked.city, asked.facility_id))
 
-  // Only what's in `compute` may pass the request's CPU limit. Joining the most rows, or writing
-  // the longest reply, can take about that long.
+  // Only what's in `compute` may pass the request's CPU limit, so that includes joining the rows
+  // and writing the reply.
   http.json(200, request.compute(() => json.encode(asked.results(rows.joined()))))
 }
 

@@ -63,4 +63,5 @@ def main():
     search_beside_others("rods", 1000, rods())
 
 
-run(main)
+if __name__ == "__main__":
+    run(main)

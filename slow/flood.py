@@ -1,0 +1,49 @@
+#!/usr/bin/env -S python3 -B
+"""Times the slowest known search while one other address sends a minute's worth of them.
+
+It needs an idle machine with four cores. Run it from the project's top, after `stet build`, with an
+empty database in DATABASE_URL.
+"""
+import os
+import sys
+import time
+from concurrent.futures import ThreadPoolExecutor
+from urllib.error import HTTPError
+
+sys.path.append("test")
+os.environ.update(PROGRAM="tmp/main", PORT="8089", URL="http://127.0.0.1:8089")
+
+from hardest import add_facility, rods
+from server import post, run
+
+SEARCH = {"items": rods()}
+
+
+def status_for_flood():
+    try:
+        post("/search", SEARCH, customer=2)
+        return 200
+    except HTTPError as refusal:
+        return refusal.code
+
+
+def seconds_for_search():
+    started = time.monotonic()
+    post("/search", SEARCH)
+    return time.monotonic() - started
+
+
+def main():
+    add_facility("rods", 5000, 1800, 1700, 25)
+    alone = seconds_for_search()
+    with ThreadPoolExecutor(60) as pool:
+        flood = [pool.submit(status_for_flood) for _ in range(60)]
+        time.sleep(1)
+        beside = seconds_for_search()
+
+    print(f"a search took {alone:.0f} s alone, and {beside:.0f} s beside the flood")
+    assert beside < 3 * alone
+    assert {sent.result() for sent in flood} == {200, 429}
+
+
+run(main)

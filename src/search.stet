@@ -1,8 +1,10 @@
 // The customer's route. It takes a list of belongings, and saves nothing.
+import error
 import json { Json }
 import server/db
 import server/http { Anyone }
 import server/rate
+import server/slots
 import server/verbs { Verbs }
 import ./items { Dimensions, Item, max_pieces }
 import ./layouts { Block, Placement }
@@ -42,13 +44,22 @@ const misses_per_reply = 100
 // `miss_count` includes the misses that were skipped, and those that are left for a later reply.
 data Results is Json { fits: List<FitView>, misses: List<MissView>, miss_count: Int }
 
+// The rate alone would let one address keep every core busy, since a search can take many seconds.
+const running_per_address = 2
+
 fn search(_: Anyone<Searches>, request: http.Request, asked: Search) -> http.Response {
+  address = "search {request.source()}"
+  slots.run_when_free(address, () => running_per_address, 10s, () => asked.answer(request))
+    else fail error.new(429, "your other searches are still running", code: "too_many_searches")
+}
+
+fn Search.answer(self, request: http.Request) -> http.Response {
   // The snapshot ends before the packing starts, so that a long search holds no connection.
-  rows = db.snapshot(tx => vacancies.find(edit tx, asked.city, asked.facility_id))
+  rows = db.snapshot(tx => vacancies.find(edit tx, @city, @facility_id))
 
   // Only what's in `compute` may pass the request's CPU limit, so that includes joining the rows
   // and writing the reply.
-  http.json(200, request.compute(() => json.encode(asked.results(rows.joined()))))
+  http.json(200, request.compute(() => json.encode(@results(rows.joined()))))
 }
 
 // This shows what `choose` returns for all of the vacant units, so its claims hold of the reply.

@@ -122,6 +122,19 @@ pub proof fn nothing_is_crushed(
   }
 }
 
+pub proof fn nothing_hangs_in_the_air(
+  placements: [Placement],
+  items: [Item],
+  room: Dimensions,
+  x: Int,
+  y: Int,
+  z: Int,
+) {
+  require is_layout(placements, items, room)
+  require z > 0 and any piece in placements { fills(piece.block, x, y, z) }
+  claim any piece in placements { fills(piece.block, x, y, z - 1) }
+}
+
 pub proof fn nothing_is_tipped_or_shrunk(placements: [Placement], items: [Item], room: Dimensions) {
   require is_layout(placements, items, room)
   claim every piece in placements {

@@ -51,8 +51,24 @@ pub type Rows {
   opening_of: Map<Int, NamedOpening>,
 }
 
+// Whether the vacancy is the unit as it was read, with its own facility and the whole of its way.
+spec fn Rows.describe(self, found: UnitAndWay, vacancy: Vacancy) -> Bool {
+  VacantUnit { id, facility_id, label, monthly_cents, size, door } = found.unit
+  (vacancy.id, vacancy.monthly_cents, vacancy.size, vacancy.door) == (id, monthly_cents, size, door)
+    and vacancy.label == label
+    and identical(@facility_of.get(facility_id), some(vacancy.facility))
+    and vacancy.way.size == found.way.size
+    and every at, opening_id in found.way {
+      identical(@opening_of.get(opening_id), some(vacancy.way[at]))
+    }
+}
+
 pub fn Rows.joined(self) -> Map<Int, Vacancy> {
   claim every id, unit in result { unit.id == id }
+  claim every found in @units { result.has(found.unit.id) }
+  claim every _, vacancy in result {
+    any found in @units { @describe(found, vacancy) }
+  }
 
   Map.of(@units, found => {
     VacantUnit { id, facility_id, label, monthly_cents, size, door } = found.unit

@@ -1,5 +1,5 @@
 import keys
-import server/scenarios { anonymous, kill, start }
+import server/scenarios { anonymous, kill, set_peer, start, wait }
 import ./scenes { with_server }
 
 with scenarios
@@ -35,5 +35,19 @@ test "a new ADMIN_TOKEN shuts the last one's holder out of the admin's facilitie
     expect scenes.admin().delete("/facilities/{facility}").status() == 401
     next_admin = scenes.with_token("next", "the next admin's token")
     expect next_admin.delete("/facilities/{facility}").status() == 204
+  })
+}
+
+test "while the database is down, a token is neither trusted nor called wrong" {
+  with_server(() => {
+    (ann, stranger) = (scenes.add_manager("ann"), scenes.add_manager("bo"))
+    expect scenes.admin().post("/managers/3/token", "").status() == 201
+    set_peer("sql", :down)
+    for client in [ann, stranger] { expect client.get("/facilities").status() == 503 }
+
+    set_peer("sql", :ok)
+    wait(10s)
+    expect ann.get("/facilities").status() == 200
+    expect stranger.get("/facilities").status() == 401
   })
 }

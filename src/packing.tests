@@ -61,3 +61,23 @@ test "upright pieces fit a unit that has a square of floor for each" (samples: L
   pieces = belongings.sum(listed => listed.quantity)
   expect pack(belongings, size(5, max(5 * pieces, 1), 5)).is_complete()
 }
+
+// Anyone would find this layout, so it doesn't depend on how the packing chooses.
+test "like pieces fit a unit that holds them in a plain grid" (
+  sample: Sample,
+  counts: [Side; 3],
+  spare: [Side; 3],
+) {
+  [across, deep, high] = counts
+  layers = if sample.strength is :fragile { 1 } else { high }
+  pieces = Item { ..sample.item(), quantity: across * deep * layers }
+  for turned in pieces.orientations() {
+    room = size(
+      across * turned.width + spare[0] - 1,
+      deep * turned.depth + spare[1] - 1,
+      high * turned.height + spare[2] - 1,
+    )
+
+    expect pack([pieces], room).is_complete()
+  }
+}

@@ -3,8 +3,10 @@
 ## Open questions about the spec
 - **Is an item that isn't fragile one that can bear weight?** The spec has customers mark "what can bear weight", and protects what's "marked as fragile". Here every item has to be marked as one or the other, so nothing is guessed. There are no weights: what bears weight bears any.
 - **What's an allowed orientation?** Here it's any turn by right angles, and for an upright item only a turn on the floor. Nothing is tilted, so a unit may be refused that a skilled mover could use.
-- **Is there room to turn?** Corridors aren't recorded. An item is assumed to be free to turn between two openings, and once it's inside the unit.
+- **Is there room to turn?** Corridors aren't recorded. An item is assumed to be free to turn between two openings, and once it's inside the unit. So a unit can be offered that won't work on moving day: an upright 110 × 34 inch cabinet is offered one that's 120 wide and 60 deep, with a 36-inch door, though it only goes in end first and can't turn there. The alternative is to treat a unit as an elevator's cab is treated, which would also refuse some items that can be swung in.
 - **What does it take to pass an elevator?** Here an item has to go through its door and stand in its cab in one and the same orientation, since there may be no room to turn inside.
+- **How simple may the packing be?** It likes to stand a piece on its smallest side. So a 48 × 30 × 30 chest and a fragile, upright 48 × 30 × 20 case get `no_room` in a 48 × 48 × 96 unit, but fit if the chest is marked upright. The alternative is to also try each piece as it's listed, which would make long searches slower.
+- **Should one manager be able to make a city too large to search?** One with 5,000 vacant units there makes the city's searches get 422 if anyone else has one, and customers then have to go a facility at a time. The alternative is to search the cheapest 5,000, and say that the rest weren't tried.
 
 ## Rules that must always hold
 1. If I'm offered a unit, each of my things goes through every door and elevator on the way to it.
@@ -22,9 +24,11 @@
 - A miss names every item that can't get in, in the order of the customer's list.
 - An item is named with only the first thing that stops it. If any item can't get into a unit, the rest aren't packed there, so `no_room` never comes with another reason.
 - A city matches whatever its case, and spaces around it are ignored. An unknown city or facility has no units.
-- A unit's door can't be wider or higher than the unit, and its label is unique in its facility (409).
+- A unit's door can't be wider or higher than the unit, and its label is unique in its facility (409). Labels are compared exactly, so `A1` and `a1` are two units.
+- A name can't be all white space, or have a character below U+0020, such as a tab or a newline. Any other is kept, even an invisible one or Unicode's line separator.
 - A way can only have openings of the unit's own facility (400).
 - An opening can't be deleted while it's on a way, nor a facility while it has openings or units (409).
-- Another manager's records get 404, even for the admin.
+- Another manager's records get 404, even for the admin. But the admin can make a token for any manager, and so act as them.
 - Only its manager can see a unit that's let.
 - A search reserves nothing. A manager marks a unit as let by setting `vacant` to false.
+- `GET /healthz` says that the server is up, and doesn't ask the database.

@@ -40,6 +40,16 @@ pub spec fn can_pass(item: Item, opening: Opening) -> Bool {
   }
 }
 
+// Whether the item can go through a unit's door and stand inside, without being turned in between.
+pub spec fn can_enter(item: Item, door: Door, room: Dimensions) -> Bool {
+  any turned: Dimensions {
+    is_allowed_orientation(item, turned)
+      and turned.width <= min(door.width, room.width)
+      and turned.height <= min(door.height, room.height)
+      and turned.depth <= room.depth
+  }
+}
+
 spec fn clears(turned: Dimensions, opening: Opening) -> Bool {
   match opening {
     :door(door) => turned.width <= door.width and turned.height <= door.height

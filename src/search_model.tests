@@ -88,6 +88,8 @@ fn defeats(belongings: [Item], unit: Unit) -> List<Defeat> {
       found.push(Defeat { ..stopped, reason: "unit_door" })
     } else if not is_within(item, [unit.size]) {
       found.push(Defeat { ..stopped, reason: "unit_size" })
+    } else if not is_within(item, [tunnel(unit.door), unit.size]) {
+      found.push(Defeat { ..stopped, reason: "no_turn" })
     }
   }
 

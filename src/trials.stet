@@ -1,7 +1,7 @@
 // Tries a customer's list on one unit: first the way there, and then the packing.
 import ./items { Dimensions, Item, fits_alone }
 import ./layouts { Placement, is_layout }
-import ./openings { Door, Opening, can_pass }
+import ./openings { Door, Opening, can_enter, can_pass }
 import ./packing { PieceCount, pack }
 
 // `way` has the doors and elevators between the street and the unit's own door.
@@ -16,7 +16,7 @@ pub data Defeat { item: Size, pieces: Size, obstacle: Obstacle }
 pub type Obstacle = opening(Size) | unit_door | unit_size | no_room
 
 pub spec fn takes_everything(unit: Measurements, items: [Item], layout: [Placement]) -> Bool {
-  is_layout(layout, items, unit.room) and every item in items { can_reach(item, unit) }
+  is_layout(layout, items, unit.room) and every item in items { gets_in(item, unit) }
 }
 
 spec fn can_reach(item: Item, unit: Measurements) -> Bool {
@@ -36,7 +36,7 @@ pub spec fn is_explained(unit: Measurements, items: [Item], defeats: [Defeat]) -
 }
 
 spec fn gets_in(item: Item, unit: Measurements) -> Bool {
-  can_reach(item, unit) and fits_alone(item, unit.room)
+  passes_all(item, unit.way) and can_enter(item, unit.door, unit.room)
 }
 
 spec fn names(defeats: [Defeat], item: Int) -> Bool {

@@ -121,7 +121,7 @@ fn show_fit(fit: Fit, unit: Vacancy, belongings: [Item]) -> FitView {
 
 data MissView { unit: Vacancy, defeated_by: List<DefeatView> }
 data DefeatView { item: Int, name: Text, pieces: Int, reason: Reason, opening: NamedOpening? }
-type Reason = opening | unit_door | unit_size | no_room
+type Reason = opening | unit_door | unit_size | no_turn | no_room
 
 spec fn MissView.shows(self, miss: Miss, belongings: [Item]) -> Bool {
   @unit.is_tried_as(miss.unit)
@@ -140,6 +140,7 @@ spec fn DefeatView.blames(self, obstacle: Obstacle, way: [NamedOpening]) -> Bool
       obstacle is :opening(at) and at < way.size and identical(way[at], named)
     (:unit_door, none) => obstacle is :unit_door
     (:unit_size, none) => obstacle is :unit_size
+    (:no_turn, none) => obstacle is :no_turn
     (:no_room, none) => obstacle is :no_room
     else => false
   }
@@ -149,6 +150,7 @@ table reason_for(obstacle: Obstacle) -> Reason {
   :opening(_) => :opening
   :unit_door  => :unit_door
   :unit_size  => :unit_size
+  :no_turn    => :no_turn
   :no_room    => :no_room
 }
 

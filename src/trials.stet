@@ -1,7 +1,7 @@
 // Tries a customer's list on one unit: first the way there, and then the packing.
 import ./items { Dimensions, Item, fits_alone }
 import ./layouts { Placement, is_layout }
-import ./openings { Door, Opening, can_enter, can_pass }
+import ./openings { Door, Elevator, Opening, can_enter, can_pass }
 import ./packing { PieceCount, pack }
 
 // `way` has the doors and elevators between the street and the unit's own door.
@@ -13,7 +13,7 @@ pub type Verdict = fits(List<Placement>) | defeated(List<Defeat>)
 pub data Defeat { item: Size, pieces: Size, obstacle: Obstacle }
 
 // An opening is known by its position on the way.
-pub type Obstacle = opening(Size) | unit_door | unit_size | no_room
+pub type Obstacle = opening(Size) | unit_door | unit_size | no_turn | no_room
 
 pub spec fn takes_everything(unit: Measurements, items: [Item], layout: [Placement]) -> Bool {
   is_layout(layout, items, unit.room) and every item in items { gets_in(item, unit) }
@@ -70,6 +70,9 @@ spec fn stops_first(obstacle: Obstacle, item: Item, unit: Measurements) -> Bool 
       at < unit.way.size and passes_all(item, unit.way[..at]) and not can_pass(item, unit.way[at])
     :unit_door => passes_all(item, unit.way) and not can_pass(item, :door(unit.door))
     :unit_size => can_reach(item, unit) and not fits_alone(item, unit.room)
+    :no_turn => can_reach(item, unit)
+      and fits_alone(item, unit.room)
+      and not can_enter(item, unit.door, unit.room)
     :no_room => gets_in(item, unit)
   }
 }
@@ -146,5 +149,9 @@ fn first_obstacle(item: Item, unit: Measurements) -> Obstacle? {
 
   if not Opening.door(unit.door).lets_through(item) { return :unit_door }
   if not item.fits_in(unit.room) { return :unit_size }
+
+  // Like an elevator's cab, a unit has to hold an item as it came through the door.
+  as_elevator = Opening.elevator(Elevator { door: unit.door, cab: unit.room })
+  if not as_elevator.lets_through(item) { return :no_turn }
   none
 }

@@ -14,6 +14,7 @@ test "each item that can't get in is named, with the first thing that stops it" 
     item(size(100, 30, 30)),
     item(size(40, 40, 40)),
     item(size(70, 30, 30), upright: true),
+    item(size(20, 6, 82), 4),
   ]
 
   expect try_unit(unit, belongings) == :defeated([
@@ -21,6 +22,7 @@ test "each item that can't get in is named, with the first thing that stops it" 
     Defeat { item: 2, pieces: 1, obstacle: :opening(1) },
     Defeat { item: 3, pieces: 1, obstacle: :unit_door },
     Defeat { item: 4, pieces: 1, obstacle: :unit_size },
+    Defeat { item: 5, pieces: 4, obstacle: :no_turn },
   ])
 }
 

@@ -55,7 +55,7 @@ test "a cabinet that goes in end first needs a unit as deep as it's long" {
         == `[{"item":0,"name":"thing","pieces":1,"reason":"no_turn"}]`
     }
 
-    expect shown(ask([cabinet], size(120, 110, 96), 36)).size == 1
+    expect shown(ask([cabinet], size(120, 110, 96), 36)) == [size(34, 110, 40)]
   })
 }
 
@@ -82,5 +82,25 @@ test "a ladder that only fits on end needs a door as high as it's long" {
     ladder = item(size(20, 6, 92))
     expect named(ask([ladder], size(60, 60, 96), 36, 80)) == [(0, 1, "no_turn")]
     expect shown(ask([ladder], size(60, 60, 96), 36, 92)).size == 1
+  })
+}
+
+// ## Turning inside
+
+test "a piano that can't be turned between the walls is shown end first" {
+  with_server(() => {
+    for listed in [size(58, 24, 48), size(24, 58, 48)] {
+      piano = item(listed, upright: true, strength: :fragile)
+      expect shown(ask([piano], size(60, 120, 96), 48)) == [size(24, 58, 48)]
+    }
+  })
+}
+
+test "desks are turned in a unit exactly as wide as their diagonal, and not an inch less" {
+  with_server(() => {
+    desks = item(size(48, 36, 30), 2, upright: true, strength: :fragile)
+    expect shown(ask([desks], size(60, 72, 96), 36)) == [size(48, 36, 30), size(48, 36, 30)]
+    expect named(ask([desks], size(59, 72, 96), 36)) == [(0, 1, "no_room")]
+    expect shown(ask([desks], size(59, 72, 96), 48)).size == 2
   })
 }

@@ -2,6 +2,7 @@
 // claims use.
 import ./items { Dimensions, Item, Strength }
 import ./layouts { Placement }
+import ./openings { Door }
 
 fn sides(measures: Dimensions) -> List<Int> {
   [Int(measures.width), measures.depth, measures.height].sorted()
@@ -23,6 +24,17 @@ pub fn expect_sound(placements: [Placement], belongings: [Item], room: Dimension
           filled[(x, y, z)] = listed.strength
         }
       }
+    }
+  }
+}
+
+// Expects each upright piece to face as it came through the door, or else to have room to turn.
+pub fn expect_turnable(placements: [Placement], belongings: [Item], room: Dimensions, door: Door) {
+  for piece in placements.filter(piece => belongings[piece.item].upright) {
+    Dimensions { width, depth, height } = piece.block.size
+    expect min(width, depth) <= door.width and height <= door.height
+    if width > door.width {
+      expect F64(width).hypot(F64(depth)) <= F64(min(room.width, room.depth))
     }
   }
 }

@@ -115,6 +115,7 @@ fn expect_layout(fit: Fit, belongings: [Item]) {
   })
 
   layout_checks.expect_sound(placements, belongings, fit.unit.size)
+  layout_checks.expect_turnable(placements, belongings, fit.unit.size, fit.unit.door)
 }
 
 fn expect_results(found: Results, asked: Search, vacant: [Unit]) {

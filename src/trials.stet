@@ -3,6 +3,7 @@ import ./items { Dimensions, Item, fits_alone }
 import ./layouts { Placement, is_layout }
 import ./openings { Door, Elevator, Opening, can_enter, can_pass }
 import ./packing { PieceCount, pack }
+import ./turning { has_room_for_turns }
 
 // `way` has the doors and elevators between the street and the unit's own door.
 pub data Measurements { way: List<Opening>, door: Door, room: Dimensions }
@@ -16,7 +17,9 @@ pub data Defeat { item: Size, pieces: Size, obstacle: Obstacle }
 pub type Obstacle = opening(Size) | unit_door | unit_size | no_turn | no_room
 
 pub spec fn takes_everything(unit: Measurements, items: [Item], layout: [Placement]) -> Bool {
-  is_layout(layout, items, unit.room) and every item in items { gets_in(item, unit) }
+  is_layout(layout, items, unit.room)
+    and has_room_for_turns(layout, items, unit.room, unit.door)
+    and every item in items { gets_in(item, unit) }
 }
 
 spec fn can_reach(item: Item, unit: Measurements) -> Bool {

@@ -1,0 +1,67 @@
+// Which way a piece may face in a unit, given how it had to come through the door. This only asks
+// about the empty unit, and a piece that isn't upright is assumed to be free to turn.
+import ./items { Dimensions, Item }
+import ./layouts { Placement }
+import ./openings { Door }
+
+pub spec fn has_room_for_turns(
+  placements: [Placement],
+  items: [Item],
+  room: Dimensions,
+  door: Door,
+) -> Bool {
+  every piece in placements {
+    piece.item < items.size and may_face(items[piece.item], piece.block.size, room, door)
+  }
+}
+
+// Whether a piece of the item could be brought to measure `turned`, if that's allowed at all.
+pub spec fn may_face(item: Item, turned: Dimensions, room: Dimensions, door: Door) -> Bool {
+  Dimensions { width, depth, height } = turned
+  diagonal_squared = width * width + depth * depth
+  comes_in_so = width <= door.width and height <= door.height
+  comes_in_sideways = depth <= door.width and height <= door.height
+  can_turn =
+    diagonal_squared <= room.width * room.width and diagonal_squared <= room.depth * room.depth
+
+  not item.upright or comes_in_so or (comes_in_sideways and can_turn)
+}
+
+// ## The harm that the rule prevents
+
+// A piece that's wider than the door has been turned. Partway round, at the angle whose cosine and
+// sine are as `a` is to `b`, it spans (width * a + depth * b) / sqrt(a * a + b * b) between two
+// walls. That's never more than there is, at any angle.
+pub proof fn nothing_jams_as_it_turns(
+  item: Item,
+  turned: Dimensions,
+  room: Dimensions,
+  door: Door,
+  a: Int,
+  b: Int,
+) {
+  require item.upright and may_face(item, turned, room, door) and turned.width > door.width
+
+  claim stays_within(turned, a, b, room.width) and stays_within(turned, a, b, room.depth)
+
+  the_diagonal_is_widest(turned, a, b, room.width)
+  the_diagonal_is_widest(turned, a, b, room.depth)
+}
+
+spec fn stays_within(turned: Dimensions, a: Int, b: Int, wall: Int) -> Bool {
+  span = turned.width * a + turned.depth * b
+  span * span <= wall * wall * (a * a + b * b)
+}
+
+proof fn the_diagonal_is_widest(turned: Dimensions, a: Int, b: Int, wall: Int) {
+  require turned.width * turned.width + turned.depth * turned.depth <= wall * wall
+  claim stays_within(turned, a, b, wall)
+
+  Dimensions { width, depth, .. } = turned
+  (span, skew) = (width * a + depth * b, width * b - depth * a)
+  (diagonal_squared, scale) = (width * width + depth * depth, a * a + b * b)
+  prove span * span + skew * skew == diagonal_squared * scale
+  prove skew * skew >= 0
+  prove scale >= 0
+  prove diagonal_squared * scale <= wall * wall * scale
+}

@@ -16,7 +16,8 @@
 5. I'm only offered vacant units, cheapest first, and for each cheaper one I can see which of my things defeated it.
 6. No other manager can change my facilities, my doors and elevators, or my units.
 7. If I'm offered a unit, each of my things can go through its door and stand inside without being turned in between.
-8. I'm only told `no_turn` when that's the first thing that stops my item.
+8. My layout never shows an upright thing turned in a way that the empty unit has no room to turn it.
+9. I'm only told `no_turn` when that's the first thing that stops my item.
 
 ## Other rules
 - An exact fit passes. No clearance is added, so managers should record the usable inches.

@@ -1,8 +1,9 @@
 // Real customers' lists. No rule says how tightly a list has to be packed, so these record what the
 // packing manages today, and fail if a change would send one of them to a larger unit.
 import ./items { Inches, Item, Quantity }
-import ./packing { pack }
+import ./openings { Door }
 import ./samples { size }
+import ./trials { Measurements, try_unit }
 
 type Handling = sturdy | sturdy_upright | fragile | fragile_upright
 
@@ -81,17 +82,20 @@ const garage: List<Item> = [
 // and the least depth in inches that it needs at each of `widths`.
 const needs: List<(List<Item>, (Int, Int), [Inches; 4])> = [
   (student, (5, 10), [92, 64, 54, 42]),
-  (one_bedroom, (5, 15), [143, 96, 80, 62]),
-  (family, (10, 15), [333, 231, 177, 114]),
+  (one_bedroom, (5, 15), [146, 96, 80, 62]),
+  (family, (10, 15), [343, 231, 177, 114]),
   (office, (5, 15), [179, 107, 85, 57]),
-  (garage, (5, 15), [132, 89, 69, 47]),
+  (garage, (5, 15), [148, 89, 69, 47]),
 ]
 
 const widths: [Inches; 4] = [60, 96, 120, 180]
 const usual_units = [(5, 5), (5, 10), (5, 15), (10, 10), (10, 15), (10, 20), (10, 25), (10, 30)]
 
+// A five-foot unit has a 48-inch door. Any other's is 96 inches, or as wide as the unit if that's
+// less.
 fn fits(belongings: [Item], width: Inches, depth: Inches) -> Bool {
-  pack(belongings, size(width, depth, 96)).is_complete()
+  door = Door { width: if width == 60 { 48 } else { min(width, 96) }, height: 84 }
+  try_unit(Measurements { way: [], door, room: size(width, depth, 96) }, belongings) is :fits(_)
 }
 
 test "a household fits its usual unit, and every larger one" {

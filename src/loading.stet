@@ -2,6 +2,8 @@
 // The top of a piece that bears weight is filled in the same way, before its row goes on.
 import ./items { Dimensions, Inches, Item, Strength, is_allowed_orientation }
 import ./layouts { Block, Placement, is_inside, is_sound, is_supported, shares_floor, spares }
+import ./openings { Door }
+import ./turning { has_room_for_turns, may_face }
 
 // An empty block that reaches the ceiling. A piece that goes in one starts a row as deep as itself,
 // unless the space is the rest of a row already.
@@ -10,6 +12,7 @@ pub data Space { block: Block, is_row: Bool = false }
 // The spaces are in the order in which they should be filled.
 pub type Loading {
   pub readonly room: Dimensions,
+  pub readonly door: Door,
   pub readonly placements: List<Placement>,
   pub readonly spaces: List<Space>,
 }
@@ -17,6 +20,7 @@ pub type Loading {
 // Whether the pieces so far keep the rules, and would with another in any of the spaces.
 pub spec fn Loading.is_safe(self, items: [Item]) -> Bool {
   is_sound(@placements, items, @room)
+    and has_room_for_turns(@placements, items, @room, @door)
     and are_apart(@spaces)
     and every space in @spaces { is_usable(space.block, @placements, items, @room) }
 }
@@ -41,17 +45,18 @@ pub spec fn Loading.clear_depth(self) -> Int {
   if is_whole { size.depth } else { 0 }
 }
 
-pub fn Loading.new(room: Dimensions) -> Loading {
+pub fn Loading.new(room: Dimensions, door: Door) -> Loading {
   whole = Space { block: Block { x: 0, y: 0, z: 0, size: room } }
-  Loading { room, placements: [], spaces: [whole] }
+  Loading { room, door, placements: [], spaces: [whole] }
 }
 
 // Puts one piece of an item in the back left corner of the space at position `at`.
 pub fn Loading.place(edit self, items: [Item], item: Size, turned: Dimensions, at: Size) {
   proved require @is_safe(items)
   proved require item < items.size and is_allowed_orientation(items[item], turned)
+  proved require may_face(items[item], turned, @room, @door)
   proved require at < @spaces.size and turned.fits_in(@spaces[at].block.size)
-  claim @is_safe(items) and @room == old @room
+  claim @is_safe(items) and @room == old @room and @door == old @door
   claim @spaces.size >= at and @spaces[..at] == (old @spaces)[..at]
   claim @clear_depth() >= (old self).clear_depth() - turned.depth
   claim @placements

@@ -1,8 +1,8 @@
-import ./samples { item, size }
+import ./samples { item, open_front, size }
 
 // The corners that some 10-inch cubes get, if each goes in the first space.
 fn corners(cubes: Item, room: Dimensions) -> List<(Int, Int, Int)> {
-  var loading = Loading(room)
+  var loading = Loading(room, open_front)
   for _ in 0..cubes.quantity { loading.place([cubes], 0, cubes.size, 0) }
   loading.placements.map(piece => (Int(piece.block.x), Int(piece.block.y), Int(piece.block.z)))
 }

@@ -1,8 +1,10 @@
 // Packs a customer's list into one unit. This only chooses which piece goes next and how it's
 // turned, since loading.stet keeps the layout's rules whatever is chosen.
-import ./items { Dimensions, Item, fits_alone, is_allowed_orientation, max_pieces }
+import ./items { Dimensions, Item, is_allowed_orientation, max_pieces }
 import ./layouts { Placement, is_layout, is_sound, pieces_of }
 import ./loading { Loading }
+import ./openings { Door, can_enter }
+import ./turning { facings, has_room_for_turns, may_face }
 
 pub type PieceCount = Int where 0 <= it <= max_pieces
 
@@ -13,8 +15,10 @@ pub fn Packing.is_complete(self) -> Bool { @left_over.all(count => count == 0) }
 
 fn Packing.pieces_left(self) -> Int { @left_over.sum(count => Int(count)) }
 
-pub spec fn Packing.accounts_for(self, items: [Item], room: Dimensions) -> Bool {
-  is_sound(@placements, items, room) and adds_up(@placements, @left_over, items)
+pub spec fn Packing.accounts_for(self, items: [Item], room: Dimensions, door: Door) -> Bool {
+  is_sound(@placements, items, room)
+    and has_room_for_turns(@placements, items, room, door)
+    and adds_up(@placements, @left_over, items)
 }
 
 spec fn adds_up(placements: [Placement], left_over: [PieceCount], items: [Item]) -> Bool {
@@ -23,9 +27,9 @@ spec fn adds_up(placements: [Placement], left_over: [PieceCount], items: [Item])
 }
 
 // Whether the unit is deep enough to give every piece a row of its own, however it's turned.
-pub spec fn fits_in_single_file(items: [Item], room: Dimensions) -> Bool {
+pub spec fn fits_in_single_file(items: [Item], room: Dimensions, door: Door) -> Bool {
   items.sum(item => file_depth(item, room)) <= room.depth
-    and every item in items { fits_alone(item, room) }
+    and every item in items { can_enter(item, door, room) }
 }
 
 spec fn file_depth(item: Item, room: Dimensions) -> Int {
@@ -49,17 +53,17 @@ type Stance = most_pieces | narrow | shallow
 
 // Tries each order with each stance. Returns the first packing that's complete, or else the one
 // that leaves the fewest pieces over.
-pub fn pack(items: [Item], room: Dimensions) -> Packing {
+pub fn pack(items: [Item], room: Dimensions, door: Door) -> Packing {
   claim never panics
   claim terminates
-  claim result.accounts_for(items, room)
+  claim result.accounts_for(items, room, door)
   claim result.is_complete() == is_layout(result.placements, items, room)
-  claim if fits_in_single_file(items, room) { result.is_complete() }
+  claim if fits_in_single_file(items, room, door) { result.is_complete() }
 
   var best = Packing { placements: [], left_over: quantities(items) }
   for order in Order.all {
     for stance in Stance.all {
-      packing = pack_once(items, room, order, stance)
+      packing = pack_once(items, room, door, order, stance)
       if packing.is_complete() { return packing }
       if packing.pieces_left() < best.pieces_left() { best = packing }
     }
@@ -70,16 +74,16 @@ pub fn pack(items: [Item], room: Dimensions) -> Packing {
 
 fn quantities(items: [Item]) -> List<PieceCount> { items.map(item => PieceCount(item.quantity)) }
 
-fn pack_once(items: [Item], room: Dimensions, order: Order, stance: Stance) -> Packing {
-  claim result.accounts_for(items, room)
-  claim if fits_in_single_file(items, room) { result.is_complete() }
+fn pack_once(items: [Item], room: Dimensions, door: Door, order: Order, stance: Stance) -> Packing {
+  claim result.accounts_for(items, room, door)
+  claim if fits_in_single_file(items, room, door) { result.is_complete() }
 
-  var loading = Loading(room), left_over = quantities(items)
+  var loading = Loading(room, door), left_over = quantities(items)
   in_order = order.arrange(items)
   spec depths = in_order.map(item => file_depth(items[item], room))
   for done, item in in_order {
     invariant every later in in_order[done..] { left_over[later] == items[later].quantity }
-    invariant if fits_in_single_file(items, room) {
+    invariant if fits_in_single_file(items, room, door) {
       depths[done..].sum() <= loading.clear_depth()
         and every earlier in in_order[..done] { left_over[earlier] == 0 }
     }
@@ -94,37 +98,55 @@ fn pack_once(items: [Item], room: Dimensions, order: Order, stance: Stance) -> P
 // left.
 fn load_item(edit loading: Loading, items: [Item], item: Size, stance: Stance) -> PieceCount {
   proved require loading.is_safe(items) and item < items.size
-  claim loading.is_safe(items) and loading.room == old loading.room
+  claim loading.is_safe(items)
+    and loading.room == old loading.room
+    and loading.door == old loading.door
   claim every other in 0..items.size {
     added = pieces_of(loading.placements, other) - pieces_of(old loading.placements, other)
     added == if other == item { items[item].quantity - result } else { 0 }
   }
 
   // A piece is only left over if no space could hold it.
-  claim result == 0
-    or every space in loading.spaces { not fits_alone(items[item], space.block.size) }
+  claim result == 0 or every space in loading.spaces {
+    not can_go(items[item], space.block.size, loading.room, loading.door)
+  }
 
   spec to_spare = (old loading).clear_depth() - file_depth(items[item], (old loading).room)
   claim loading.clear_depth() >= to_spare
-  claim if to_spare >= 0 and fits_alone(items[item], loading.room) { result == 0 }
+  claim if to_spare >= 0 and can_enter(items[item], loading.door, loading.room) { result == 0 }
 
-  (listed, orientations) = (items[item], items[item].orientations())
+  (listed, orientations) = (items[item], facings(items[item], loading.room, loading.door))
 
   // A space that's too small for one piece is too small for the next, so it's only tried once.
   var left: PieceCount = listed.quantity, at: Size = 0
   while left > 0 {
-    invariant every space in loading.spaces[..at] { not fits_alone(listed, space.block.size) }
+    invariant every space in loading.spaces[..at] {
+      not can_go(listed, space.block.size, loading.room, loading.door)
+    }
 
     // At worst, each piece starts a row in the clear part of the floor.
     invariant loading.clear_depth() >= to_spare + left * row_depth(listed, loading.room)
 
-    at += loading.spaces[at..].find_where(space => listed.fits_in(space.block.size)) else break
+    // The first test is only there for speed, since it rules out most spaces in one step.
+    at += loading.spaces[at..].find_where(space => {
+      listed.fits_in(space.block.size)
+        and orientations.any(turned => turned.fits_in(space.block.size))
+    }) else break
+
     turned = stance.choose(orientations, loading.spaces[at].block.size, left)
     loading.place(items, item, turned, at)
     left -= 1
   }
 
   left
+}
+
+spec fn can_go(item: Item, space: Dimensions, room: Dimensions, door: Door) -> Bool {
+  any turned: Dimensions {
+    is_allowed_orientation(item, turned)
+      and may_face(item, turned, room, door)
+      and turned.fits_in(space)
+  }
 }
 
 // Returns the items' positions in the list.

@@ -3,8 +3,9 @@
 import random
 import sim
 import ./items { Dimensions, Item, Strength }
+import ./openings { Door }
 import ./packing { pack }
-import ./samples { item, size }
+import ./samples { item, open_front, size }
 
 // Where a gap is makes no difference to what fits in it, so this keeps only its size.
 data Gap { width: Int, depth: Int, height: Int, is_row: Bool }
@@ -35,8 +36,18 @@ fn Gap.around(self, piece: Dimensions, strength: Strength) -> List<Gap> {
 
 type Preference = most_pieces | narrow | shallow
 
-fn Gap.best_turn(self, listed: Item, pieces: Int, preference: Preference) -> Dimensions? {
-  listed.orientations().filter(turned => @holds(turned)).min_by(turned => {
+// An upright piece stays as it came through the door, unless the unit has room to turn it.
+fn turns_inside(listed: Item, room: Dimensions, door: Door) -> List<Dimensions> {
+  if not listed.upright { return listed.orientations() }
+  carried_in =
+    listed.orientations().filter(it => it.width <= door.width and it.height <= door.height)
+  diagonal = F64(listed.size.width).hypot(F64(listed.size.depth))
+  if diagonal > F64(room.width) or diagonal > F64(room.depth) { return carried_in }
+  carried_in + carried_in.map(it => size(it.depth, it.width, it.height))
+}
+
+fn Gap.best_turn(self, turns: [Dimensions], pieces: Int, preference: Preference) -> Dimensions? {
+  turns.filter(turned => @holds(turned)).min_by(turned => {
     room_for = (@width / turned.width) * (@depth / turned.depth) * (@height / turned.height)
     without_room = if preference is :most_pieces { max(pieces - room_for, 0) } else { 0 }
     tie_breaker = if preference is :narrow { turned.width } else { turned.depth }
@@ -44,17 +55,18 @@ fn Gap.best_turn(self, listed: Item, pieces: Int, preference: Preference) -> Dim
   })
 }
 
-fn pieces_left_over(in_order: [Item], room: Dimensions, preference: Preference) -> Int {
+fn pieces_left_over(in_order: [Item], room: Dimensions, door: Door, preference: Preference) -> Int {
   Dimensions { width, depth, height } = room
   var gaps: List<Gap> = [Gap { width, depth, height, is_row: false }], left_over = 0
   for listed in in_order {
+    turns = turns_inside(listed, room, door)
     for pieces in reverse 1..listed.quantity + 1 {
-      at = gaps.find_where(gap => gap.best_turn(listed, pieces, preference) is not none) else {
+      at = gaps.find_where(gap => gap.best_turn(turns, pieces, preference) is not none) else {
         left_over += pieces
         break
       }
 
-      turned = gaps[at].best_turn(listed, pieces, preference) else panic("it was just found")
+      turned = gaps[at].best_turn(turns, pieces, preference) else panic("it was just found")
       gaps = gaps[..at] + gaps[at].around(turned, listed.strength) + gaps[at + 1..]
     }
   }
@@ -62,13 +74,13 @@ fn pieces_left_over(in_order: [Item], room: Dimensions, preference: Preference) 
   left_over
 }
 
-fn fewest_left_over(belongings: [Item], room: Dimensions) -> Int {
+fn fewest_left_over(belongings: [Item], room: Dimensions, door: Door) -> Int {
   by_size = belongings.sorted_by(it => -it.size.width * it.size.depth * it.size.height)
   sturdy_first = by_size.sorted_by(it => it.strength is :fragile)
   var fewest = Int.max_value()
   for preference in Preference.all {
-    fewest = min(fewest, pieces_left_over(by_size, room, preference))
-    fewest = min(fewest, pieces_left_over(sturdy_first, room, preference))
+    fewest = min(fewest, pieces_left_over(by_size, room, door, preference))
+    fewest = min(fewest, pieces_left_over(sturdy_first, room, door, preference))
   }
 
   fewest
@@ -88,6 +100,9 @@ test "the packing leaves no more over than a plain one" (seed: u32) {
     })
 
     room = any_size(edit rng, 8, 20)
-    expect pack(belongings, room).left_over.sum() <= fewest_left_over(belongings, room)
+    for door in [open_front, Door { width: 4 + rng.below(8), height: 8 + rng.below(8) }] {
+      expect pack(belongings, room, door).left_over.sum()
+        <= fewest_left_over(belongings, room, door)
+    }
   }
 }

@@ -20,3 +20,6 @@ pub fn door(width: Inches, height: Inches) -> Opening { :door(Door { width, heig
 pub fn elevator(width: Inches, height: Inches, cab: Dimensions) -> Opening {
   :elevator(Elevator { door: Door { width, height }, cab })
 }
+
+// Any piece that fits a unit goes through this, however it's turned.
+pub const open_front = Door { width: 10_000, height: 10_000 }

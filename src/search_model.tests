@@ -94,7 +94,7 @@ fn defeats(belongings: [Item], unit: Unit) -> List<Defeat> {
   }
 
   if not found.is_empty() { return found }
-  for at, pieces in packing.pack(belongings, unit.size).left_over {
+  for at, pieces in packing.pack(belongings, unit.size, unit.door).left_over {
     if pieces > 0 {
       found.push(Defeat { item: at, name: belongings[at].name, pieces, reason: "no_room" })
     }

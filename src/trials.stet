@@ -90,7 +90,7 @@ pub fn try_unit(unit: Measurements, items: [Item]) -> Verdict {
 
   // If everything gets in, the packing alone decides, and what it leaves over is what's named.
   claim if every item in items { gets_in(item, unit) } {
-    left_over = pack(items, unit.room).left_over
+    left_over = pack(items, unit.room, unit.door).left_over
     every at, count in left_over {
       match result {
         :fits(_) => count == 0
@@ -103,7 +103,7 @@ pub fn try_unit(unit: Measurements, items: [Item]) -> Verdict {
   blocked = blocked_items(items, unit)
   if not blocked.is_empty() { return :defeated(blocked) }
 
-  packing = pack(items, unit.room)
+  packing = pack(items, unit.room, unit.door)
   if packing.is_complete() {
     :fits(packing.placements)
   } else {

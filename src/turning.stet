@@ -1,8 +1,8 @@
 // Which way a piece may face in a unit, given how it had to come through the door. This only asks
 // about the empty unit, and a piece that isn't upright is assumed to be free to turn.
-import ./items { Dimensions, Item }
+import ./items { Dimensions, Item, is_allowed_orientation }
 import ./layouts { Placement }
-import ./openings { Door }
+import ./openings { Door, Opening }
 
 pub spec fn has_room_for_turns(
   placements: [Placement],
@@ -25,6 +25,22 @@ pub spec fn may_face(item: Item, turned: Dimensions, room: Dimensions, door: Doo
     diagonal_squared <= room.width * room.width and diagonal_squared <= room.depth * room.depth
 
   not item.upright or comes_in_so or (comes_in_sideways and can_turn)
+}
+
+// The orientations that a layout may give the item's pieces.
+pub fn facings(item: Item, room: Dimensions, door: Door) -> List<Dimensions> {
+  claim every turned: Dimensions {
+    result.has(turned)
+      == (is_allowed_orientation(item, turned) and may_face(item, turned, room, door))
+  }
+
+  if not item.upright { return item.orientations() }
+  if not Opening.door(door).lets_through(item) { return [] }
+
+  Dimensions { width, depth, .. } = item.size
+  wall = min(room.width, room.depth)
+  can_turn = width * width + depth * depth <= wall * wall
+  item.orientations().filter(turned => can_turn or turned.width <= door.width)
 }
 
 // ## The harm that the rule prevents

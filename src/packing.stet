@@ -120,6 +120,7 @@ fn load_item(edit loading: Loading, items: [Item], item: Size, stance: Stance) -
   // A space that's too small for one piece is too small for the next, so it's only tried once.
   var left: PieceCount = listed.quantity, at: Size = 0
   while left > 0 {
+    decreases (left, loading.spaces.size - at)
     invariant every space in loading.spaces[..at] {
       not can_go(listed, space.block.size, loading.room, loading.door)
     }
@@ -127,15 +128,14 @@ fn load_item(edit loading: Loading, items: [Item], item: Size, stance: Stance) -
     // At worst, each piece starts a row in the clear part of the floor.
     invariant loading.clear_depth() >= to_spare + left * row_depth(listed, loading.room)
 
-    // The first test is only there for speed, since it rules out most spaces in one step.
-    at += loading.spaces[at..].find_where(space => {
-      listed.fits_in(space.block.size)
-        and orientations.any(turned => turned.fits_in(space.block.size))
-    }) else break
-
-    turned = stance.choose(orientations, loading.spaces[at].block.size, left)
-    loading.place(items, item, turned, at)
-    left -= 1
+    // Most of a search's time goes on this scan, so it doesn't ask which way the piece may face.
+    at += loading.spaces[at..].find_where(space => listed.fits_in(space.block.size)) else break
+    if stance.choose(orientations, loading.spaces[at].block.size, left) is some(turned) {
+      loading.place(items, item, turned, at)
+      left -= 1
+    } else {
+      at += 1
+    }
   }
 
   left
@@ -160,12 +160,14 @@ fn Order.arrange(self, items: [Item]) -> List<Size> {
   })
 }
 
-fn Stance.choose(self, orientations: [Dimensions], space: Dimensions, pieces: Size) -> Dimensions {
-  proved require any turned in orientations { turned.fits_in(space) }
-  claim orientations.has(result) and result.fits_in(space)
+fn Stance.choose(self, orientations: [Dimensions], space: Dimensions, pieces: Size) -> Dimensions? {
+  claim match result {
+    some(chosen) => orientations.has(chosen) and chosen.fits_in(space)
+    none => every turned in orientations { not turned.fits_in(space) }
+  }
 
   fitting = orientations.filter(turned => turned.fits_in(space))
-  fitting.min_by(turned => @cost(turned, space, pieces)) else never
+  fitting.min_by(turned => @cost(turned, space, pieces))
 }
 
 // Every stance tries to save floor. They differ over whether rows should be deep or shallow, and

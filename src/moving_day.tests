@@ -104,3 +104,17 @@ test "desks are turned in a unit exactly as wide as their diagonal, and not an i
     expect shown(ask([desks], size(59, 72, 96), 48)).size == 2
   })
 }
+
+// ## Standing as listed
+
+test "a case goes on a chest that's left standing, though it isn't marked upright" {
+  with_server(() => {
+    chest = item(size(48, 30, 30))
+    display_case = item(size(48, 30, 20), upright: true, strength: :fragile)
+    for door_width in [48, 36] {
+      pieces = layout(ask([chest, display_case], size(48, 48, 96), door_width))
+      expect pieces.map(piece => (piece.item, piece.z, Int(piece.size.height)))
+        == [(0, 0, 30), (1, 30, 20)]
+    }
+  })
+}

@@ -88,3 +88,29 @@ test "like pieces fit a unit that holds them in a plain grid" (
     expect pack([pieces], room, open_front).is_complete()
   }
 }
+
+// Anyone would find this one too. The door need be no wider than the stack's upright pieces.
+test "a fragile piece and a sturdy one fit a unit that holds one on the other" (
+  top: [Side; 3],
+  base_height: Side,
+  margin: [Side; 2],
+  spare: [Side; 4],
+) {
+  base = size(top[0] + margin[0] - 1, top[1] + margin[1] - 1, base_height)
+  room =
+    size(base.width + spare[0] - 1, base.depth + spare[1] - 1, base.height + top[2] + spare[2] - 1)
+  for under in standing_as(base, :bears_weight) {
+    for over in standing_as(size(top[0], top[1], top[2]), :fragile) {
+      widest = if under.upright { base.width } else { top[0] }
+      door = Door { width: widest + spare[3] - 1, height: room.height }
+      expect pack([over, under], room, door).is_complete()
+    }
+  }
+}
+
+// Each way to list and to mark a piece that stands like this.
+fn standing_as(measures: Dimensions, strength: Strength) -> List<Item> {
+  [measures, size(measures.depth, measures.width, measures.height)].flat_map(listed => {
+    [false, true].map(upright => item(listed, upright: upright, strength: strength))
+  })
+}

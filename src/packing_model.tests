@@ -34,7 +34,7 @@ fn Gap.around(self, piece: Dimensions, strength: Strength) -> List<Gap> {
   ]
 }
 
-type Preference = most_pieces | narrow | shallow
+type Preference = most_pieces | narrow | shallow | standing
 
 // An upright piece stays as it came through the door, unless the unit has room to turn it.
 fn turns_inside(listed: Item, room: Dimensions, door: Door) -> List<Dimensions> {
@@ -46,12 +46,24 @@ fn turns_inside(listed: Item, room: Dimensions, door: Door) -> List<Dimensions> 
   carried_in + carried_in.map(it => size(it.depth, it.width, it.height))
 }
 
-fn Gap.best_turn(self, turns: [Dimensions], pieces: Int, preference: Preference) -> Dimensions? {
+fn Gap.best_turn(
+  self,
+  listed: Item,
+  turns: [Dimensions],
+  pieces: Int,
+  preference: Preference,
+) -> Dimensions? {
   turns.filter(turned => @holds(turned)).min_by(turned => {
     room_for = (@width / turned.width) * (@depth / turned.depth) * (@height / turned.height)
-    without_room = if preference is :most_pieces { max(pieces - room_for, 0) } else { 0 }
-    tie_breaker = if preference is :narrow { turned.width } else { turned.depth }
-    (without_room, turned.width * turned.depth, tie_breaker)
+    without_room = if preference is :most_pieces | :standing {
+      max(pieces - room_for, 0)
+    } else {
+      0
+    }
+
+    tie_breaker = if preference is :narrow | :standing { turned.width } else { turned.depth }
+    is_laid_down = preference is :standing and turned.height != listed.size.height
+    (is_laid_down, without_room, turned.width * turned.depth, tie_breaker)
   })
 }
 
@@ -61,12 +73,14 @@ fn pieces_left_over(in_order: [Item], room: Dimensions, door: Door, preference: 
   for listed in in_order {
     turns = turns_inside(listed, room, door)
     for pieces in reverse 1..listed.quantity + 1 {
-      at = gaps.find_where(gap => gap.best_turn(turns, pieces, preference) is not none) else {
+      at = gaps.find_where(
+        gap => gap.best_turn(listed, turns, pieces, preference) is not none
+      ) else {
         left_over += pieces
         break
       }
 
-      turned = gaps[at].best_turn(turns, pieces, preference) else panic("it was just found")
+      turned = gaps[at].best_turn(listed, turns, pieces, preference) else panic("it was just found")
       gaps = gaps[..at] + gaps[at].around(turned, listed.strength) + gaps[at + 1..]
     }
   }

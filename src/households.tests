@@ -82,9 +82,9 @@ const garage: List<Item> = [
 // and the least depth in inches that it needs at each of `widths`.
 const needs: List<(List<Item>, (Int, Int), [Inches; 4])> = [
   (student, (5, 10), [92, 64, 54, 42]),
-  (one_bedroom, (5, 15), [146, 96, 80, 62]),
+  (one_bedroom, (5, 15), [140, 96, 80, 60]),
   (family, (10, 15), [343, 231, 177, 114]),
-  (office, (5, 15), [179, 107, 85, 57]),
+  (office, (5, 15), [168, 107, 85, 56]),
   (garage, (5, 15), [148, 89, 69, 47]),
 ]
 

@@ -49,7 +49,7 @@ spec fn row_depth(item: Item, room: Dimensions) -> Int {
 type Order = sturdy_first | largest_first
 
 // Which orientation a piece gets, of those that fit a space.
-type Stance = most_pieces | narrow | shallow
+type Stance = most_pieces | narrow | shallow | standing
 
 // Tries each order with each stance. Returns the first packing that's complete, or else the one
 // that leaves the fewest pieces over.
@@ -130,7 +130,7 @@ fn load_item(edit loading: Loading, items: [Item], item: Size, stance: Stance) -
 
     // Most of a search's time goes on this scan, so it doesn't ask which way the piece may face.
     at += loading.spaces[at..].find_where(space => listed.fits_in(space.block.size)) else break
-    if stance.choose(orientations, loading.spaces[at].block.size, left) is some(turned) {
+    if stance.choose(listed, orientations, loading.spaces[at].block.size, left) is some(turned) {
       loading.place(items, item, turned, at)
       left -= 1
     } else {
@@ -160,27 +160,48 @@ fn Order.arrange(self, items: [Item]) -> List<Size> {
   })
 }
 
-fn Stance.choose(self, orientations: [Dimensions], space: Dimensions, pieces: Size) -> Dimensions? {
+fn Stance.choose(
+  self,
+  item: Item,
+  orientations: [Dimensions],
+  space: Dimensions,
+  pieces: Size,
+) -> Dimensions? {
   claim match result {
     some(chosen) => orientations.has(chosen) and chosen.fits_in(space)
     none => every turned in orientations { not turned.fits_in(space) }
   }
 
   fitting = orientations.filter(turned => turned.fits_in(space))
-  fitting.min_by(turned => @cost(turned, space, pieces))
+  fitting.min_by(turned => @cost(item, turned, space, pieces))
 }
 
-// Every stance tries to save floor. They differ over whether rows should be deep or shallow, and
-// over whether to plan for the rest of the item's `pieces`.
-fn Stance.cost(self, turned: Dimensions, space: Dimensions, pieces: Size) -> (Int, Int, Int) {
+// Every stance tries to save floor. They differ over whether rows should be deep or shallow, over
+// whether to plan for the rest of the item's `pieces`, and over whether to keep its top as its top.
+fn Stance.cost(
+  self,
+  item: Item,
+  turned: Dimensions,
+  space: Dimensions,
+  pieces: Size,
+) -> (Bool, Int, Int, Int) {
   floor = turned.width * turned.depth
   match self {
-    :most_pieces => {
-      capacity =
-        (space.width / turned.width) * (space.depth / turned.depth) * (space.height / turned.height)
-      (max(pieces - capacity, 0), floor, turned.depth)
+    :most_pieces => (false, overflow(turned, space, pieces), floor, turned.depth)
+    :narrow => (false, 0, floor, turned.width)
+    :shallow => (false, 0, floor, turned.depth)
+
+    // This is narrow, since an upright piece that goes on top may only be able to face end first.
+    :standing => {
+      is_laid_down = turned.height != item.size.height
+      (is_laid_down, overflow(turned, space, pieces), floor, turned.width)
     }
-    :narrow => (0, floor, turned.width)
-    :shallow => (0, floor, turned.depth)
   }
+}
+
+// How many of the pieces a grid of them in the space would have no room for.
+fn overflow(turned: Dimensions, space: Dimensions, pieces: Size) -> Int {
+  capacity =
+    (space.width / turned.width) * (space.depth / turned.depth) * (space.height / turned.height)
+  max(pieces - capacity, 0)
 }

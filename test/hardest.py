@@ -2,7 +2,7 @@
 """Runs the slowest searches that are known, and checks that other callers are served meanwhile.
 
 Thin items leave the most spaces to look through, and a unit that they don't fit is packed in all
-six ways. The time is in proportion to the number of units.
+eight ways. The time is in proportion to the number of units.
 """
 import random
 import time

@@ -141,6 +141,7 @@ fn load_item(edit loading: Loading, items: [Item], item: Size, stance: Stance) -
   left
 }
 
+// Whether one piece would go in the space, facing a way that the unit has room to turn it.
 spec fn can_go(item: Item, space: Dimensions, room: Dimensions, door: Door) -> Bool {
   any turned: Dimensions {
     is_allowed_orientation(item, turned)

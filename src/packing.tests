@@ -85,7 +85,9 @@ test "like pieces fit a unit that holds them in a plain grid" (
       high * turned.height + spare[2] - 1,
     )
 
-    expect pack([pieces], room, open_front).is_complete()
+    for door in [open_front, Door { width: turned.width, height: turned.height }] {
+      expect pack([pieces], room, door).is_complete()
+    }
   }
 }
 

@@ -1,12 +1,7 @@
 # Notes
 
 ## Open questions about the spec
-- **Is an item that isn't fragile one that can bear weight?** The spec has customers mark "what can bear weight", and protects what's "marked as fragile". Here every item has to be marked as one or the other, so nothing is guessed. There are no weights: what bears weight bears any.
-- **What's an allowed orientation?** Here it's any turn by right angles, and for an upright item only a turn on the floor. Nothing is tilted, so a unit may be refused that a skilled mover could use.
-- **Is there room to turn?** Corridors aren't recorded. An item is assumed to be free to turn between two openings, and once it's inside the unit. So a unit can be offered that won't work on moving day: an upright 110 × 34 inch cabinet is offered one that's 120 wide and 60 deep, with a 36-inch door, though it only goes in end first and can't turn there. The alternative is to treat a unit as an elevator's cab is treated, which would also refuse some items that can be swung in.
-- **What does it take to pass an elevator?** Here an item has to go through its door and stand in its cab in one and the same orientation, since there may be no room to turn inside.
-- **How simple may the packing be?** It likes to stand a piece on its smallest side. So a 48 × 30 × 30 chest and a fragile, upright 48 × 30 × 20 case get `no_room` in a 48 × 48 × 96 unit, but fit if the chest is marked upright. The alternative is to also try each piece as it's listed, which would make long searches slower.
-- **Should one manager be able to make a city too large to search?** One with 5,000 vacant units there makes the city's searches get 422 if anyone else has one, and customers then have to go a facility at a time. The alternative is to search the cheapest 5,000, and say that the rest weren't tried.
+None.
 
 ## Rules that must always hold
 1. If I'm offered a unit, each of my things goes through every door and elevator on the way to it.
@@ -20,7 +15,10 @@
 9. I'm only told `no_turn` when that's the first thing that stops my item.
 
 ## Other rules
-- An exact fit passes. No clearance is added, so managers should record the usable inches.
+- Every item has to be marked either as fragile or as bearing weight. There are no weights: what bears weight bears any.
+- An allowed orientation is any turn by right angles, and for an upright item only a turn on the floor. Nothing is tilted.
+- To pass an elevator, an item has to go through its door and stand in its cab in one and the same orientation. It may be turned another way for each opening on the way, and for the unit.
+- An exact fit passes, and so does a diagonal that's exactly as long as the unit is wide or deep. Nothing is rounded and no clearance is added, so managers should record the usable inches.
 - A stacked piece has its whole base on one other piece. Several may share one top, but none bridges two.
 - A layout leaves no aisle. Each piece is listed after the one that it stands on, but that isn't an order for carrying them in.
 - Units of the same price are in order of id.

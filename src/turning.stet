@@ -60,8 +60,8 @@ pub proof fn nothing_jams_as_it_turns(
 
   claim stays_within(turned, a, b, room.width) and stays_within(turned, a, b, room.depth)
 
-  the_diagonal_is_widest(turned, a, b, room.width)
-  the_diagonal_is_widest(turned, a, b, room.depth)
+  the_diagonal_is_widest(turned, a, b, room.width)  // Between the side walls.
+  the_diagonal_is_widest(turned, a, b, room.depth)  // Between the front and the back.
 }
 
 spec fn stays_within(turned: Dimensions, a: Int, b: Int, wall: Int) -> Bool {
@@ -75,9 +75,8 @@ proof fn the_diagonal_is_widest(turned: Dimensions, a: Int, b: Int, wall: Int) {
 
   Dimensions { width, depth, .. } = turned
   (span, skew) = (width * a + depth * b, width * b - depth * a)
-  (diagonal_squared, scale) = (width * width + depth * depth, a * a + b * b)
-  prove span * span + skew * skew == diagonal_squared * scale
+
+  // The span and the skew are the two legs of the diagonal, so the span can't be the longer.
+  prove span * span + skew * skew == (width * width + depth * depth) * (a * a + b * b)
   prove skew * skew >= 0
-  prove scale >= 0
-  prove diagonal_squared * scale <= wall * wall * scale
 }

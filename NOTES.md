@@ -1,18 +1,22 @@
 # Notes
 
 ## Open questions about the spec
-None.
+- Should an ended hold forget its customer's name and contact after a while? For now they're kept until the unit is deleted.
+- Should a customer who loses their token be able to get another? For now they can't, even if the 201 itself was lost, and have to ask the manager to cancel the hold.
 
 ## Rules that must always hold
 1. If I'm offered a unit, each of my things goes through every door and elevator on the way to it.
 2. My layout has each of my things exactly once, at its real size, and upright if I said so.
 3. Nothing in my layout overlaps, crosses a wall or the ceiling, or hangs in the air.
 4. Nothing is stacked on anything that I marked as fragile.
-5. I'm only offered vacant units, cheapest first, and for each cheaper one I can see which of my things defeated it.
+5. I'm only offered vacant units that nobody holds, cheapest first, and for each cheaper one I can see which of my things defeated it.
 6. No other manager can change my facilities, my doors and elevators, or my units.
 7. If I'm offered a unit, each of my things can go through its door and stand inside without being turned in between.
 8. My layout never shows an upright thing turned in a way that the empty unit has no room to turn it.
 9. I'm only told `no_turn` when that's the first thing that stops my item.
+10. While I hold a unit, nobody else is offered it, holds it or rents it, even if we ask at the same moment.
+11. While I hold a unit, my things can get in and my layout keeps every rule, whatever anyone changes.
+12. Only I and the unit's manager can see or end my hold.
 
 ## Other rules
 - Every item has to be marked either as fragile or as bearing weight. There are no weights: what bears weight bears any.
@@ -20,7 +24,7 @@ None.
 - To pass an elevator, an item has to go through its door and stand in its cab in one and the same orientation. It may be turned another way for each opening on the way, and for the unit.
 - An exact fit passes, and so does a diagonal that's exactly as long as the unit is wide or deep. Nothing is rounded and no clearance is added, so managers should record the usable inches.
 - A stacked piece has its whole base on one other piece. Several may share one top, but none bridges two.
-- A layout leaves no aisle. Each piece is listed after the one that it stands on, but that isn't an order for carrying them in.
+- A layout leaves no aisle. Each piece is listed after the one that it stands on, but only a hold's layout is in an order for carrying them in.
 - Units of the same price are in order of id.
 - A miss names every item that can't get in, in the order of the customer's list.
 - An item is named with only the first thing that stops it. If any item can't get into a unit, the rest aren't packed there, so `no_room` never comes with another reason.
@@ -31,5 +35,13 @@ None.
 - An opening can't be deleted while it's on a way, nor a facility while it has openings or units (409).
 - Another manager's records get 404, even for the admin. But the admin can make a token for any manager, and so act as them.
 - Only its manager can see a unit that's let.
-- A search reserves nothing. A manager marks a unit as let by setting `vacant` to false.
+- A search reserves nothing, and shows the units as they were when it read them, so a long one may offer a unit that has been held since.
+- A manager marks a unit as let by setting `vacant` to false, or by moving its hold in. Moving in leaves the unit's own price alone.
+- A live hold's `unit` is the unit as it is now, so its price may differ from the hold's `monthly_cents`.
+- A unit with no live hold has no `hold_id`, and `hold_ids` are in order of id.
+- The database's clock says when a hold expires, and whether `until` is in range. `until` may have an offset, and is shown in UTC.
+- A request that's invalid gets its 400 before any refusal about a hold, and `hold_ended` comes before `does_not_fit`.
+- A refused hold or list still counts as a search. A hold counts toward the five of the address that made it, wherever its token is used.
+- An address is an IPv4 address or an IPv6 /48, for holds as for searches.
+- A hold's token gets 401 on a manager's routes, and so does a manager's on the customer's.
 - `GET /healthz` says that the server is up, and doesn't ask the database.

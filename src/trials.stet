@@ -3,7 +3,7 @@ import ./items { Dimensions, Item, fits_alone }
 import ./layouts { Placement, is_layout }
 import ./openings { Door, Elevator, Opening, can_enter, can_pass }
 import ./packing { PieceCount, pack }
-import ./turning { has_room_for_turns }
+import ./turning { facings, has_room_for_turns }
 
 // `way` has the doors and elevators between the street and the unit's own door.
 pub data Measurements { way: List<Opening>, door: Door, room: Dimensions }
@@ -157,4 +157,41 @@ fn first_obstacle(item: Item, unit: Measurements) -> Obstacle? {
   as_elevator = Opening.elevator(Elevator { door: unit.door, cab: unit.room })
   if not as_elevator.lets_through(item) { return :no_turn }
   none
+}
+
+// ## When a unit changes under a layout that's kept
+
+// Whether a layout that was right for the unit still is. The rules about how the pieces stand on
+// each other don't depend on the unit, so they aren't checked again.
+pub fn still_takes(unit: Measurements, items: [Item], layout: [Placement]) -> Bool {
+  claim every before: Measurements {
+    if takes_everything(before, items, layout) { result == takes_everything(unit, items, layout) }
+  }
+
+  Measurements { room, door, .. } = unit
+  items.all(item => first_obstacle(item, unit) is none) and layout.all(piece => {
+    block = piece.block
+    block.right() <= room.width
+      and block.front() <= room.depth
+      and block.top() <= room.height
+      and facings(items[piece.item], room, door).has(block.size)
+  })
+}
+
+pub fn lets_everything_through(opening: Opening, items: [Item]) -> Bool {
+  items.all(item => opening.lets_through(item))
+}
+
+// So when an opening is corrected, the layouts and the rest of each way needn't be read.
+pub proof fn only_the_changed_opening_matters(
+  before: Measurements,
+  after: Measurements,
+  changed: Opening,
+  items: [Item],
+  layout: [Placement],
+) {
+  require takes_everything(before, items, layout)
+  require after.room == before.room and after.door == before.door and after.way.has(changed)
+  require every opening in after.way { opening == changed or before.way.has(opening) }
+  claim takes_everything(after, items, layout) == lets_everything_through(changed, items)
 }

@@ -1,15 +1,13 @@
 // The customer's route. It takes a list of belongings, and saves nothing.
-import error
 import json { Json }
 import server/db
 import server/http { Anyone }
-import server/rate
-import server/slots
 import server/verbs { Verbs }
 import ./items { Dimensions, Item, max_pieces }
 import ./layouts { Block, Placement }
 import ./names { Name }
 import ./opening_routes { NamedOpening }
+import ./search_limits { Searches }
 import ./shortlist { Candidate, Fit, Miss, have_own_ids }
 import ./trials { Defeat, Obstacle }
 import ./vacancies { Vacancy }
@@ -22,10 +20,7 @@ pub fn add_routes(edit router: http.Router<Text>) {
   router.with(options, group => group.read("POST /search", search))
 }
 
-type Searches {}
-Searches is http.Limit { rate = rate.Rate { name: "searches", n: 60, per: 1m } }
-
-type Belongings = List<Item>
+pub type Belongings = List<Item>
   where 1 <= it.size <= 200 and it.sum(item => item.quantity) <= max_pieces,
     "must have 1 to 200 items, and at most 1000 pieces in all"
 
@@ -44,13 +39,8 @@ const misses_per_reply = 100
 // `miss_count` includes the misses that were skipped, and those that are left for a later reply.
 data Results is Json { fits: List<FitView>, misses: List<MissView>, miss_count: Int }
 
-// The rate alone would let one address keep every core busy, since a search can take many seconds.
-const running_per_address = 2
-
 fn search(_: Anyone<Searches>, request: http.Request, asked: Search) -> http.Response {
-  address = "search {request.source()}"
-  slots.run_when_free(address, () => running_per_address, 10s, () => asked.answer(request))
-    else fail error.new(429, "your other searches are still running", code: "too_many_searches")
+  search_limits.in_turn(request, () => asked.answer(request))
 }
 
 fn Search.answer(self, request: http.Request) -> http.Response {
@@ -99,7 +89,7 @@ fn candidates(vacant: Map<Int, Vacancy>) -> List<Candidate> {
 }
 
 data FitView { unit: Vacancy, layout: List<PlacementView> }
-data PlacementView { item: Int, name: Text, x: Int, y: Int, z: Int, size: Dimensions }
+pub data PlacementView is Json { item: Int, name: Text, x: Int, y: Int, z: Int, size: Dimensions }
 
 spec fn FitView.shows(self, fit: Fit, belongings: [Item]) -> Bool {
   @unit.is_tried_as(fit.unit) and @layout.size == fit.layout.size and every at, shown in @layout {
@@ -111,17 +101,27 @@ spec fn FitView.shows(self, fit: Fit, belongings: [Item]) -> Bool {
 }
 
 fn show_fit(fit: Fit, unit: Vacancy, belongings: [Item]) -> FitView {
-  layout = fit.layout.map(piece => {
+  FitView { unit, layout: show_layout(fit.layout, belongings) }
+}
+
+pub fn show_layout(layout: [Placement], belongings: [Item]) -> List<PlacementView> {
+  layout.map(piece => {
     Block { x, y, z, size } = piece.block
     PlacementView { item: piece.item, name: belongings[piece.item].name, x, y, z, size }
   })
-
-  FitView { unit, layout }
 }
 
 data MissView { unit: Vacancy, defeated_by: List<DefeatView> }
-data DefeatView { item: Int, name: Text, pieces: Int, reason: Reason, opening: NamedOpening? }
-type Reason = opening | unit_door | unit_size | no_turn | no_room
+
+pub data DefeatView is Json {
+  item: Int,
+  name: Text,
+  pieces: Int,
+  reason: Reason,
+  opening: NamedOpening?,
+}
+
+pub type Reason = opening | unit_door | unit_size | no_turn | no_room
 
 spec fn MissView.shows(self, miss: Miss, belongings: [Item]) -> Bool {
   @unit.is_tried_as(miss.unit)
@@ -155,13 +155,15 @@ table reason_for(obstacle: Obstacle) -> Reason {
 }
 
 fn show_miss(miss: Miss, unit: Vacancy, belongings: [Item]) -> MissView {
-  defeated_by = miss.defeats.map(defeat => DefeatView {
+  MissView { unit, defeated_by: show_defeats(miss.defeats, unit, belongings) }
+}
+
+pub fn show_defeats(defeats: [Defeat], unit: Vacancy, belongings: [Item]) -> List<DefeatView> {
+  defeats.map(defeat => DefeatView {
     item: defeat.item,
     name: belongings[defeat.item].name,
     pieces: defeat.pieces,
     reason: reason_for(defeat.obstacle),
     opening: if defeat.obstacle is :opening(at) { unit.way[at] } else { none },
   })
-
-  MissView { unit, defeated_by }
 }

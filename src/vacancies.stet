@@ -77,18 +77,21 @@ pub fn Rows.joined(self) -> Map<Int, Vacancy> {
   })
 }
 
-// Fails if there are too many to search, since leaving some out could hide the cheapest fit.
 pub fn find(edit tx: Tx, city: Str?, facility_id: Int?) -> Rows {
   var area = directory.facilities_in(city)
   if facility_id is some(id) { area = area.where("id = {id}") }
+  in_area = access.vacant_units().where("facility_id in (select facility.id from {area} facility)")
+  read_rows(edit tx, in_area)
+}
 
+// Fails if there are too many to search, since leaving some out could hide the cheapest fit.
+fn read_rows(edit tx: Tx, units: sql.Rows<VacantUnit>) -> Rows {
   rows = tx.all<UnitAndWay>("""
     select unit.*, array(
       select step.opening_id from {access.public_way_steps()} step
       where step.facility_id = unit.facility_id and step.unit_id = unit.id
       order by step.position) as way
-    from {access.vacant_units()} unit
-    where unit.facility_id in (select facility.id from {area} facility)
+    from {units} unit
     limit {max_searched + 1}
     """)
 

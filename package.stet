@@ -12,4 +12,5 @@ limits src/main.stet
   // Only the customers' routes read rows that may be any manager's.
   only src/directory, src/vacancies may use src/access.public_facilities
   only src/vacancies may use src/access.vacant_units, src/access.public_way_steps
-  only src/vacancies may use src/access.public_openings
+  only src/vacancies may use src/access.public_openings, src/access.units_held_by
+  only src/holding may use src/access.holds_on, src/access.count_live_holds

@@ -4,7 +4,9 @@
 import keys
 import sql { Row }
 import server/auth
+import server/db { Tx }
 import server/http { SignedIn, Staff }
+import server/row
 import server/row_ids
 import server/tables
 import ./items { Dimensions }
@@ -96,6 +98,24 @@ WaySteps is tables.OfParent {
   parent_column = "facility_id"
 }
 
+pub type Holds {}
+
+Holds is tables.OfParent {
+  Parent = Facilities
+  name = "hold"
+  parent_column = "facility_id"
+}
+
+pub Holds is row_ids.Table {
+  Key = Int
+  fn column() -> row_ids.Column { Holds.whole(Facilities.whole()).ids_in("id") }
+}
+
+// Nothing runs when a hold expires, so its row says 'held' until a change relies on its being over.
+// The time is the database's, so that every copy of the server agrees.
+pub fn is_live() -> sql.Where<Holds> { "status = 'held' and until > now()" }
+pub fn has_lapsed() -> sql.Where<Holds> { "status = 'held' and until <= now()" }
+
 // ## What the admin and each manager may change
 
 pub fn managers(admin: Admin) -> sql.Writable<Managers, sql.Everyone> {
@@ -118,6 +138,10 @@ pub fn way_steps(manager: Manager) -> sql.Writable<WaySteps, sql.Children> {
   WaySteps.under(facilities(manager).as_parents()).writable()
 }
 
+pub fn holds(manager: Manager) -> sql.Writable<Holds, sql.Children> {
+  Holds.under(facilities(manager).as_parents()).writable()
+}
+
 // ## What any customer may see
 
 pub data PublicFacility is Row { id: Int, name: Text, address: Text, city: Text, city_key: Text }
@@ -135,8 +159,17 @@ pub data VacantUnit is Row {
   door: Door,
 }
 
+data LiveHold is Row { unit_id: Int, address: Text }
+
+fn live_holds() -> sql.Rows<LiveHold> {
+  Holds.whole(Facilities.whole()).any_owner_read<LiveHold>(is_live())
+}
+
+// To everyone but its customer and its manager, a held unit is as good as let.
 pub fn vacant_units() -> sql.Rows<VacantUnit> {
-  Units.whole(Facilities.whole()).any_owner_read<VacantUnit>("vacant")
+  Units.whole(Facilities.whole()).any_owner_read<VacantUnit>(
+    "vacant and not exists (select 1 from {live_holds()} hold where hold.unit_id = unit.id)"
+  )
 }
 
 pub data WayStep is Row { facility_id: Int, unit_id: Int, position: Int, opening_id: Int }
@@ -147,4 +180,22 @@ pub fn public_way_steps() -> sql.Rows<WayStep> {
 
 pub fn public_openings() -> sql.Rows<OpeningRow> {
   Openings.whole(Facilities.whole()).any_owner_read<OpeningRow>("true")
+}
+
+// ## What it takes to make and show a hold
+
+pub fn count_live_holds(edit tx: Tx, address: Str) -> Int {
+  row.required(tx.one<Int>("select count(*) from {live_holds()} hold where address = {address}"))
+}
+
+// These are other customers' too.
+pub fn holds_on(unit_id: Int) -> sql.Writable<Holds, sql.Everyone> {
+  Holds.whole(Facilities.whole()).shared().where("unit_id = {unit_id}")
+}
+
+// Whoever can see a hold can see its unit, for as long as the hold is live.
+pub fn units_held_by(holds: sql.Rows<Holds>) -> sql.Rows<VacantUnit> {
+  Units.whole(Facilities.whole()).any_owner_read<VacantUnit>(
+    "id in (select hold.unit_id from {holds.where(is_live())})"
+  )
 }

@@ -47,7 +47,11 @@ fn turn_a_page(client: scenarios.TestClient, path: Str) {
 // This finds each route by itself, and fails if one manager can see or change another's data.
 test "each route keeps managers apart" {
   set_time_limit(5m)
-  access_test.run(with_server, set_up_manager, [:shared("GET /directory"), :shared("POST /search")])
+  access_test.run(with_server, set_up_manager, [
+    :shared("GET /directory"),
+    :shared("POST /search"),
+    :shared("POST /holds"),
+  ])
 }
 
 test "no request makes the server panic or fail" (seed: request_search.Seed) {

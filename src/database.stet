@@ -85,5 +85,29 @@ pub Migrations is db.Schema {
         alter table manager add constraint no_stored_admin_token check (id <> 1 or token_hash is null)
         """,
     ).ignorable(),
+    // An older build would offer and change held units, so it must not start.
+    db.step(
+      "create_hold",
+      """
+        create table hold (
+          id bigserial primary key,
+          facility_id bigint not null references facility,
+          unit_id bigint not null,
+          token_hash bytea not null unique,
+          address text not null,
+          status text not null check (status in ('held', 'cancelled', 'moved_in', 'expired')),
+          monthly_cents bigint not null check (monthly_cents >= 0),
+          name text not null,
+          contact text not null,
+          until timestamptz not null,
+          items text not null,
+          layout text not null,
+          foreign key (facility_id, unit_id) references unit (facility_id, id) on delete cascade);
+        create unique index one_hold_per_unit on hold (unit_id) where status = 'held';
+        create index hold_by_unit on hold (facility_id, unit_id);
+        create index held_by_facility on hold (facility_id, id) where status = 'held';
+        create index held_by_address on hold (address, until) where status = 'held'
+        """,
+    ).block_rollback(),
   ]
 }

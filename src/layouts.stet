@@ -1,4 +1,5 @@
 // What a layout is, and the rules that it has to keep, however it was found.
+import json { Json }
 import ./items { Dimensions, Item, is_allowed_orientation }
 
 pub type Offset = Int where 0 <= it <= 10_000
@@ -12,7 +13,7 @@ pub fn Block.front(self) -> Int { @y + @size.depth }
 pub fn Block.top(self) -> Int { @z + @size.height }
 
 // Where one piece goes. `item` is a position in the customer's list.
-pub data Placement { item: Size, block: Block }
+pub data Placement is Json { item: Size, block: Block }
 
 pub spec fn is_layout(placements: [Placement], items: [Item], room: Dimensions) -> Bool {
   is_sound(placements, items, room)

@@ -12,8 +12,10 @@ import ./access { Role }
 import ./database
 import ./directory
 import ./facilities
+import ./holding
 import ./managers
 import ./opening_routes
+import ./refusals
 import ./search
 import ./units
 
@@ -24,6 +26,7 @@ fn add_routes(edit router: http.Router<Text>) {
   units.add_routes(edit router)
   directory.add_routes(edit router)
   search.add_routes(edit router)
+  holding.add_routes(edit router)
   router.health("/healthz", () => true)
 }
 
@@ -58,7 +61,7 @@ pub fn main() {
         port,
         http_config,
         request => access.sign_in(request, admin_token),
-        http.json_errors,
+        refusals.respond,
         add_routes,
       )
     }

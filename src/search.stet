@@ -12,11 +12,13 @@ import ./shortlist { Candidate, Fit, Miss, have_own_ids }
 import ./trials { Defeat, Obstacle }
 import ./vacancies { Vacancy }
 
+pub const max_body = 512 << 10
+
 pub fn add_routes(edit router: http.Router<Text>) {
   // The largest search computes for seconds, so it runs behind other callers' requests. Reading
   // the most rows can take over the usual 250 ms, and can't go in `compute`. Keep `cpu` low, since
   // a search only gives way to others once it has passed that.
-  options = http.Options { max_body: 512 << 10, memory: 512 << 20, cpu: 1s, slow: :cut }
+  options = http.Options { max_body, memory: 512 << 20, cpu: 1s, slow: :cut }
   router.with(options, group => group.read("POST /search", search))
 }
 

@@ -24,7 +24,7 @@ pub fn add_routes(edit router: http.Router<Text>) {
   router.change("DELETE /units/:id", delete_unit)
 }
 
-type Cents = Int where 0 <= it <= 100_000_000
+pub type Cents = Int where 0 <= it <= 100_000_000
 type Way = List<Id<Openings>> where it.size <= 20
 
 // `way` has no default, since a unit whose way was forgotten would seem to be open to the street.
@@ -37,7 +37,13 @@ data Details is Json {
   vacant: Bool,
 } where door.width <= size.width and door.height <= size.height, "the door is larger than its wall"
 
-data Unit is Json { id: Id<Units>, facility_id: Id<Facilities>, details: Flat<Details> }
+data Unit is Json {
+  id: Id<Units>,
+  facility_id: Id<Facilities>,
+  details: Flat<Details>,
+  hold_id: Int? = none,
+}
+
 Unit is row_ids.Searchable { skip details }
 
 data UnitRow is Row {
@@ -49,19 +55,23 @@ data UnitRow is Row {
   way: Way,
   monthly_cents: Cents,
   vacant: Bool,
+  hold_id: Int?,
 }
 
 fn UnitRow.unit(self) -> Unit {
-  UnitRow { id, facility_id, label, size, door, way, monthly_cents, vacant } = self
-  Unit { id, facility_id, details: Flat(Details { label, size, door, way, monthly_cents, vacant }) }
+  UnitRow { id, facility_id, label, size, door, way, monthly_cents, vacant, hold_id } = self
+  details = Details { label, size, door, way, monthly_cents, vacant }
+  Unit { id, facility_id, details: Flat(details), hold_id }
 }
 
 fn rows_of(manager: Manager) -> sql.Rows<UnitRow> {
+  live_holds = access.holds(manager).where(access.is_live())
   """
     select unit.*, array(
       select step.opening_id from {access.way_steps(manager)} step
       where step.facility_id = unit.facility_id and step.unit_id = unit.id
-      order by step.position) as way
+      order by step.position) as way,
+      (select hold.id from {live_holds} where hold.unit_id = unit.id) as hold_id
     from {access.units(manager)}
     """
 }
@@ -109,7 +119,7 @@ fn change_unit(manager: Manager, edit tx: Tx, id: Id<Units>, patch: Patch<Detail
     where id = {id}
     """)
 
-  unit = Unit { id, facility_id: before.facility_id, details: Flat(new) }
+  unit = Unit { ..before, details: Flat(new) }
   if new.way != before.details.value.way { save_way(edit tx, manager, unit) }
   unit
 }

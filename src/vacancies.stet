@@ -84,6 +84,15 @@ pub fn find(edit tx: Tx, city: Str?, facility_id: Int?) -> Rows {
   read_rows(edit tx, in_area)
 }
 
+pub fn by_id(edit tx: Tx, id: Int) -> Vacancy? {
+  read_rows(edit tx, access.vacant_units().where("id = {id}")).joined().get(id)
+}
+
+// The units of those holds that are live, by the unit's id.
+pub fn held_by(edit tx: Tx, holds: sql.Rows<access.Holds>) -> Map<Int, Vacancy> {
+  read_rows(edit tx, access.units_held_by(holds)).joined()
+}
+
 // Fails if there are too many to search, since leaving some out could hide the cheapest fit.
 fn read_rows(edit tx: Tx, units: sql.Rows<VacantUnit>) -> Rows {
   rows = tx.all<UnitAndWay>("""

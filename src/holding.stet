@@ -1,0 +1,120 @@
+// The customer's routes that pack a unit for a hold. Each first tries the list in its turn, as a
+// search would. The transaction that saves it then checks everything again.
+import error
+import json { Json }
+import server/auth
+import server/db { Tx }
+import server/http { Anyone }
+import server/row
+import server/verbs { Verbs }
+import ./access
+import ./holds
+import ./items { Item }
+import ./names { Name }
+import ./plans { Plan }
+import ./refusals
+import ./search { Belongings }
+import ./search_limits { Searches }
+import ./units { Cents }
+import ./vacancies { Vacancy }
+
+pub fn add_routes(edit router: http.Router<Text>) {
+  router.with(http.Options { max_body: search.max_body }, group => {
+    group.change_after("POST /holds", try_hold, add_hold)
+  })
+}
+
+const holds_per_address = 5
+const max_days = 14
+
+fn plan_for(unit: Vacancy, belongings: [Item]) -> Plan {
+  claim if succeeds {
+    result.unit == unit.candidate().measurements and result.items == belongings
+  }
+
+  match plans.make(unit.candidate().measurements, belongings) {
+    :fits(plan) => plan
+    :defeated(defeats) => fail refusals.with_member(
+      error.conflict("the unit wouldn't take those items", code: "does_not_fit"),
+      "defeated_by",
+      search.show_defeats(defeats, unit, belongings),
+    )
+  }
+}
+
+// The unit may have been remeasured since the plan was made.
+fn up_to_date(plan: Plan, unit: Vacancy) -> Plan {
+  claim if succeeds {
+    result.unit == unit.candidate().measurements and result.items == plan.items
+  }
+
+  if plan.unit == unit.candidate().measurements { plan } else { plan_for(unit, plan.items) }
+}
+
+// ## Making a hold
+
+data NewHold is Json {
+  unit_id: Int,
+  items: Belongings,
+  monthly_cents: Cents,
+  name: Name,
+  contact: Name,
+  until: Moment,
+}
+
+// Fails with the first refusal that applies, short of packing the unit.
+fn NewHold.available_unit(self, edit tx: Tx, address: Str) -> Vacancy {
+  now = row.required(tx.one<Moment>("select now()"))
+  if not (now < @until <= now + 24h * max_days) {
+    refusal = error.bad_request("must be in the future, and at most {max_days} days ahead")
+    fail error.with_field(refusal, "until")
+  }
+
+  if access.count_live_holds(edit tx, address) >= holds_per_address {
+    fail error.new(429, "your address has {holds_per_address} holds", code: "too_many_holds")
+  }
+
+  unit = error.found(vacancies.by_id(edit tx, @unit_id))
+  if unit.monthly_cents != @monthly_cents {
+    fail error.conflict("the unit's price has changed", code: "price_changed")
+  }
+
+  unit
+}
+
+data TriedHold { asked: NewHold, address: Text, plan: Plan }
+
+fn try_hold(
+  _: Anyone<Searches>,
+  take _key: http.CallKey,
+  request: http.Request,
+  asked: NewHold,
+) -> TriedHold {
+  // Unlike `source`, this is the same after a restart, and in each copy of the server.
+  address = "{request.stable_source()}"
+  search_limits.in_turn(request, () => {
+    unit = db.snapshot(tx => asked.available_unit(edit tx, address))
+    TriedHold { asked, address, plan: plan_for(unit, asked.items) }
+  })
+}
+
+fn add_hold(_: Anyone<Searches>, edit tx: Tx, tried: TriedHold) -> http.Response {
+  TriedHold { asked, address, .. } = tried
+  unit = asked.available_unit(edit tx, address)
+  plan = up_to_date(tried.plan, unit)
+  on_unit = access.holds_on(unit.id)
+  tx.execute("update {on_unit} set status = 'expired' where {access.has_lapsed()}")
+
+  token = auth.new_token()
+  id = error.found(tx.execute_one<Int>("""
+    insert into {on_unit} (facility_id, unit_id, token_hash, address, status,
+      monthly_cents, name, contact, until, items, layout)
+    values ({unit.facility.id}, {unit.id}, {token.hash}, {address}, 'held',
+      {unit.monthly_cents}, {asked.name}, {asked.contact}, {asked.until},
+      {json.AsText(plan.items)}, {json.AsText(plan.layout)})
+    on conflict do nothing returning id
+    """))
+
+  added = holds.show(edit tx, on_unit.read_only().where("id = {id}"))
+  http.json(201, json.encode(added)).with_token("token", token)
+}

@@ -1,0 +1,122 @@
+import keys
+import server/scenarios { kill, start, wait }
+import ./hold_scenes {
+  Ask, crates, layout, list_of, offered, refusal, unit_a, unit_b, visitor, with_two_units,
+}
+import ./samples { item, size }
+import ./scenes { NewUnit }
+
+with scenarios
+with Keys, keys.KeyChecks = scenes.test_keys()
+
+test "a hold has the search's unit, and its layout in order for carrying in" {
+  with_two_units(_ => {
+    found = visitor().post("/search", list_of(crates(5)))
+    held = Ask { ..Ask(unit_a), until: Moment.from_seconds(1_803_920_400) }.send()
+    expect held.status() == 201 and held.text_at("token").size >= 32
+    expect held.body.starts_with(
+      `{"id":1,"status":"held","unit_id":1,"unit":`
+        + found.json_at("fits.0.unit")
+        + `,"monthly_cents":6500,"name":"Cy","contact":"555-0100","until":"2027-03-01T17:00:00Z",`
+    )
+
+    expect held.json_at("items") == json.encode(crates(5))
+    expect layout(held).map(piece => (piece.x, piece.y, piece.z))
+      == [(0, 0, 0), (30, 0, 0), (0, 0, 48), (30, 0, 48), (0, 30, 0)]
+  })
+}
+
+test "a held unit is as good as let to everyone but its manager, until the hold expires" {
+  with_two_units(ann => {
+    expect Ask { ..Ask(unit_a), until: Clock.now() + 1m }.send().status() == 201
+    kill()
+    start([])
+
+    expect offered() == ["B"]
+    expect visitor().post("/search", list_of(crates(5))).int_at("miss_count") == 0
+    expect ann.get("/units/1").body.ends_with(`"vacant":true,"hold_id":1}`)
+    expect ann.get("/facilities/1/units").json_at("items.0") == ann.get("/units/1").body
+
+    expect ann.patch("/units/2", `{"vacant":false}`).status() == 200
+    unknown = Ask(99).send()
+    for ask in [Ask(unit_a), Ask { ..Ask(unit_a), monthly_cents: 1 }, Ask(unit_b)] {
+      refused = ask.send()
+      expect refused.status() == 404 and refused.body == unknown.body
+    }
+
+    wait(1m)
+    expect offered() == ["A"] and not ann.get("/units/1").contains("hold_id")
+    expect Ask(unit_a).send().status() == 201
+  })
+}
+
+test "a hold needs the unit's price, a list that fits, and a time in the next 14 days" {
+  with_two_units(_ => {
+    usual = Ask(unit_a)
+    crowded = Ask { ..usual, items: crates(17) }
+    expect refusal(crowded.send()) == "409 does_not_fit"
+    expect crowded.send().json_at("defeated_by")
+      == `[{"item":0,"name":"thing","pieces":1,"reason":"no_room"}]`
+    expect refusal(Ask { ..crowded, monthly_cents: 6_400 }.send()) == "409 price_changed"
+    expect refusal(Ask { ..usual, monthly_cents: 6_600 }.send()) == "409 price_changed"
+
+    sofa = [item(size(84, 36, 32))]
+    stuck = Ask { ..usual, items: sofa }.send()
+    expect refusal(stuck) == "409 does_not_fit"
+    expect stuck.text_at("defeated_by.0.reason") == "opening"
+    expect stuck.text_at("defeated_by.0.opening.name") == "Lift"
+    expect stuck.json_at("defeated_by")
+      == visitor().post("/search", list_of(sofa)).json_at("misses.0.defeated_by")
+
+    for (field, bad) in [
+      ("until", Ask { ..usual, until: Clock.now() - 1m }),
+      ("until", Ask { ..usual, until: Clock.now() + 24h * 15 }),
+      ("until", Ask { ..Ask(99), until: Clock.now() + 24h * 14 + 1m }),
+      ("name", Ask { ..usual, name: " " }),
+      ("contact", Ask { ..usual, contact: "a".repeat(101) }),
+      ("items", Ask { ..usual, items: [] }),
+    ] {
+      refused = bad.send()
+      expect refused.status() == 400 and refused.text_at("field") == field
+    }
+
+    expect offered() == ["A", "B"]
+    expect Ask { ..usual, until: Clock.now() + 24h * 14 }.send().status() == 201
+  })
+}
+
+test "an address has five live holds, even across a restart" {
+  (first, neighbor, other) = each(
+    ("192.0.2.1", "192.0.2.1", "192.0.2.2"),
+    ("2001:db8:1:1::1", "2001:db8:1:2::2", "2001:db8:2::1"),
+  )
+
+  with_two_units(ann => {
+    for id in 3..=7 {
+      _ = scenes.add_unit(ann, 1, NewUnit { label: "{id}", monthly_cents: 6_500 })
+    }
+
+    for id in 1..=5 {
+      expect Ask { ..Ask(id), until: Clock.now() + 1m * id }.send(visitor(first)).status() == 201
+    }
+
+    kill()
+    start([])
+    for id in [6, 99] {
+      expect refusal(Ask(id).send(visitor(neighbor))) == "429 too_many_holds"
+    }
+
+    expect Ask(7).send(visitor(other)).status() == 201
+    wait(1m)
+    expect Ask(6).send(visitor(first)).status() == 201
+  })
+}
+
+test "a retry makes no second hold, and isn't shown the token" {
+  with_two_units(_ => {
+    (ask, retrying) = (Ask(unit_a), visitor().with_header("idempotency-key", "a long random key"))
+    token = ask.send(retrying).text_at("token")
+    expect refusal(ask.send(retrying)) == "409 already_done"
+    expect scenarios.count_writes_containing(token) == 0
+  })
+}

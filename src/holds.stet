@@ -1,0 +1,85 @@
+// A hold as it's stored, and as it's shown.
+import error
+import format { Flat }
+import json { Json }
+import sql { Row }
+import time
+import server/db { Tx }
+import server/row_ids { Id }
+import ./access { Holds }
+import ./items { Item }
+import ./layouts { Placement }
+import ./search { PlacementView }
+import ./vacancies { Vacancy }
+
+pub type Status = held | cancelled | moved_in | expired
+pub Status is Row
+
+data SummaryRow is Row {
+  id: Id<Holds>,
+  status: Status,
+  unit_id: Int,
+  monthly_cents: Int,
+  name: Text,
+  contact: Text,
+  until: Moment,
+}
+
+pub data Contents is Row { items: json.AsText<List<Item>>, layout: json.AsText<List<Placement>> }
+
+// Only a live hold has its `unit`, since the unit may be someone else's afterward.
+pub data Summary is Json {
+  id: Id<Holds>,
+  status: Status,
+  unit_id: Int,
+  unit: Vacancy?,
+  monthly_cents: Int,
+  name: Text,
+  contact: Text,
+  until: time.Timestamp,
+}
+
+pub Summary is row_ids.Searchable {
+  skip unit
+  skip until
+}
+
+pub data Hold is Json { summary: Flat<Summary>, items: List<Item>, layout: List<PlacementView> }
+
+pub Hold is row_ids.Searchable {
+  skip items
+  skip layout
+}
+
+fn summaries(holds: sql.Rows<Holds>) -> sql.Rows<SummaryRow> {
+  "select id, status, unit_id, monthly_cents, name, contact, until from {holds}"
+}
+
+// `held` has the units of the holds that are live, so any other that hasn't been ended has expired.
+fn SummaryRow.summary(self, held: Map<Int, Vacancy>) -> Summary {
+  SummaryRow { id, unit_id, monthly_cents, name, contact, until, .. } = self
+  unit: Vacancy? = if @status is :held { copy held.get(unit_id) } else { none }
+  status: Status = if @status is :held and unit is none { :expired } else { @status }
+  Summary {
+    id,
+    status,
+    unit_id,
+    unit,
+    monthly_cents,
+    name,
+    contact,
+    until: time.Timestamp.of(until),
+  }
+}
+
+// `one` has at most one row, and it's 404 if it has none.
+pub fn show(edit tx: Tx, one: sql.Rows<Holds>) -> Hold {
+  found = error.found(tx.one<SummaryRow>("select * from {summaries(one)} summary"))
+  summary = found.summary(vacancies.held_by(edit tx, one))
+  Contents { items, layout } = error.found(tx.one<Contents>("select items, layout from {one}"))
+  Hold {
+    summary: Flat(summary),
+    items: items.value,
+    layout: search.show_layout(layout.value, items.value),
+  }
+}

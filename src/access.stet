@@ -1,6 +1,7 @@
 // Who is calling, and which rows they may reach. A statement takes each table from one of these
 // functions, and the library adds the owner's condition, so a handler can't forget it.
 
+import error
 import keys
 import sql { Row }
 import server/auth
@@ -9,6 +10,7 @@ import server/http { SignedIn, Staff }
 import server/row
 import server/row_ids
 import server/tables
+import server/verbs
 import ./items { Dimensions }
 import ./opening_routes { OpeningRow }
 import ./openings { Door }
@@ -24,6 +26,19 @@ pub type Admin = Staff<Text>
 // The first migration adds a manager's row for the admin, who may run facilities too.
 pub const admin_id = 1
 
+// A customer who has a hold's token. The library only lets one in on the routes that are
+// `for_holders`, and lets no manager in there.
+pub check Holder { hold_id: Int }
+
+pub const for_holders = http.Options { caller_kinds: ["holder"] }
+
+pub Holder is verbs.Caller<Text> {
+  checks = ["holder"]
+  fn admit(take by: SignedIn<Text>, _given: (), edit _tx: verbs.NoDatabase) -> Holder {
+    Holder { hold_id: by.id.strip_prefix("hold:")?.to_int() else fail error.forbidden() }
+  }
+}
+
 data TokenOwner is Row { id: Int }
 
 // The admin's token is a setting. Every other is stored, as its hash.
@@ -36,10 +51,17 @@ pub fn sign_in(request: http.SignInRequest, admin_token: keys.Key) -> auth.SignI
     return auth.by_proof_lookup(proof, _ => :found("{admin_id}", Int(Role.admin)))
   }
 
-  auth.by_hash(request.bearer(), hash => {
+  manager = auth.by_hash(request.bearer(), hash => {
     owner = Managers.whole().find_by_token<TokenOwner>("token_hash", hash) else return :unknown
     :found("{owner.id}", Int(Role.manager))
   })
+
+  if manager is not :unknown { return manager }
+  auth.restrict_to_routes_of_kind("holder", auth.by_hash(request.bearer(), hash => {
+    every_hold = Holds.whole(Facilities.whole())
+    hold = every_hold.find_by_token<TokenOwner>("token_hash", hash) else return :unknown
+    :found("hold:{hold.id}", 0)
+  }))
 }
 
 // ## Tables
@@ -140,6 +162,12 @@ pub fn way_steps(manager: Manager) -> sql.Writable<WaySteps, sql.Children> {
 
 pub fn holds(manager: Manager) -> sql.Writable<Holds, sql.Children> {
   Holds.under(facilities(manager).as_parents()).writable()
+}
+
+// ## What a hold's customer may change
+
+pub fn own_hold(holder: Holder) -> sql.Writable<Holds, sql.Everyone> {
+  Holds.whole(Facilities.whole()).shared().where("id = {holder.hold_id}")
 }
 
 // ## What any customer may see

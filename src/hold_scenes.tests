@@ -53,6 +53,13 @@ pub fn Ask.send(self, client: TestClient = visitor()) -> Reply {
   client.post("/holds", json.encode(self))
 }
 
+pub fn customer_of(made: Reply) -> TestClient {
+  visitor().with_header("authorization", "Bearer {made.text_at("token")}")
+}
+
+// Returns the hold's customer.
+pub fn hold(unit_id: Int) -> TestClient { customer_of(Ask(unit_id).send()) }
+
 pub fn list_of(belongings: [Item]) -> Text { json.object().put("items", belongings).finish() }
 
 // The labels of the units that a search for five crates offers.
@@ -65,4 +72,4 @@ pub fn refusal(reply: Reply) -> Text { "{reply.status()} {reply.text_at("code")}
 
 pub data Piece is Json { item: Size, name: Text, x: Size, y: Size, z: Size, size: Dimensions }
 
-pub fn layout(hold: Reply) -> List<Piece> { json.decode<List<Piece>>(hold.json_at("layout")) }
+pub fn layout(shown: Reply) -> List<Piece> { json.decode<List<Piece>>(shown.json_at("layout")) }

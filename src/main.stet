@@ -12,6 +12,7 @@ import ./access { Role }
 import ./database
 import ./directory
 import ./facilities
+import ./hold_routes
 import ./holding
 import ./managers
 import ./opening_routes
@@ -27,6 +28,7 @@ fn add_routes(edit router: http.Router<Text>) {
   directory.add_routes(edit router)
   search.add_routes(edit router)
   holding.add_routes(edit router)
+  hold_routes.add_routes(edit router)
   router.health("/healthz", () => true)
 }
 

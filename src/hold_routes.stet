@@ -1,8 +1,11 @@
-// The routes by which a hold's customer sees it and ends it.
-import server/db { Tx }
+// The routes by which a hold's customer and its unit's manager see it and end it.
+import server/db { Page, Tx }
 import server/http
+import server/owned
+import server/row_ids { Id }
 import server/verbs { Verbs }
-import ./access { Holder }
+import ./access { Facilities, Holder, Holds, Manager }
+import ./facilities
 import ./holds { Hold }
 
 pub fn add_routes(edit router: http.Router<Text>) {
@@ -10,7 +13,14 @@ pub fn add_routes(edit router: http.Router<Text>) {
     group.query("GET /hold", show_own)
     group.change("POST /hold/cancel", cancel_own)
   })
+
+  router.query("GET /facilities/:id/holds", list_holds)
+  router.query("GET /holds/:id", show_hold)
+  router.change("POST /holds/:id/cancel", cancel_hold)
+  router.change("POST /holds/:id/move_in", move_in)
 }
+
+// ## The customer's
 
 fn show_own(holder: Holder, edit tx: Tx) -> Hold {
   holds.show(edit tx, access.own_hold(holder).read_only())
@@ -18,4 +28,35 @@ fn show_own(holder: Holder, edit tx: Tx) -> Hold {
 
 fn cancel_own(holder: Holder, edit tx: Tx) -> Hold {
   holds.end(edit tx, access.own_hold(holder), :cancelled)
+}
+
+// ## The manager's
+
+fn list_holds(
+  manager: Manager,
+  edit tx: Tx,
+  id: Id<Facilities>,
+  paging: owned.Wanted<100>,
+) -> Page<holds.Summary> {
+  facility = facilities.find(edit tx, manager, id)
+  holds.list_live(
+    edit tx,
+    access.holds(manager).under_parent(facility.id).read_only(),
+    paging.page(),
+  )
+}
+
+fn show_hold(manager: Manager, edit tx: Tx, id: Id<Holds>) -> Hold {
+  holds.show(edit tx, access.holds(manager).where("id = {id}").read_only())
+}
+
+fn cancel_hold(manager: Manager, edit tx: Tx, id: Id<Holds>) -> Hold {
+  holds.end(edit tx, access.holds(manager).where("id = {id}"), :cancelled)
+}
+
+fn move_in(manager: Manager, edit tx: Tx, id: Id<Holds>) -> Hold {
+  hold = holds.end(edit tx, access.holds(manager).where("id = {id}"), :moved_in)
+  unit_id = hold.summary.value.unit_id
+  tx.must_change("update {access.units(manager)} set vacant = false where id = {unit_id}")
+  hold
 }

@@ -4,7 +4,7 @@ import format { Flat }
 import json { Json }
 import sql { Row }
 import time
-import server/db { Tx }
+import server/db { Page, Tx }
 import server/row_ids { Id }
 import ./access { Holds }
 import ./items { Item }
@@ -72,7 +72,15 @@ fn SummaryRow.summary(self, held: Map<Int, Vacancy>) -> Summary {
   }
 }
 
-// `one` has at most one row, and it's 404 if it has none.
+pub fn list_live(edit tx: Tx, holds: sql.Rows<Holds>, wanted: db.PageRequest) -> Page<Summary> {
+  page = tx.page<SummaryRow>(summaries(holds.where(access.is_live())), "id", wanted)
+  held = vacancies.held_by(edit tx, holds.where("id = any({page.items.map(hold => hold.id)})"))
+  Page { items: page.items.map(hold => hold.summary(held)), next: page.next }
+}
+
+// ## One hold
+// Each of these takes rows that have been narrowed to `one`, and fails with 404 if there's none.
+
 pub fn show(edit tx: Tx, one: sql.Rows<Holds>) -> Hold {
   found = error.found(tx.one<SummaryRow>("select * from {summaries(one)} summary"))
   summary = found.summary(vacancies.held_by(edit tx, one))

@@ -14,13 +14,17 @@ import ./names { Name }
 import ./plans { Plan }
 import ./refusals
 import ./search { Belongings }
-import ./search_limits { Searches }
+import ./search_limits { Searches, SearchingHolder }
 import ./units { Cents }
 import ./vacancies { Vacancy }
 
 pub fn add_routes(edit router: http.Router<Text>) {
   router.with(http.Options { max_body: search.max_body }, group => {
     group.change_after("POST /holds", try_hold, add_hold)
+    group.with(
+      access.for_holders,
+      own => own.change_after("PUT /hold/items", try_list, replace_list),
+    )
   })
 }
 
@@ -117,4 +121,30 @@ fn add_hold(_: Anyone<Searches>, edit tx: Tx, tried: TriedHold) -> http.Response
 
   added = holds.show(edit tx, on_unit.read_only().where("id = {id}"))
   http.json(201, json.encode(added)).with_token("token", token)
+}
+
+// ## Replacing its list
+
+data NewList is Json { items: Belongings }
+
+fn try_list(
+  caller: SearchingHolder,
+  take _key: http.CallKey,
+  request: http.Request,
+  new: NewList,
+) -> Plan {
+  own = access.own_hold(caller.holder).read_only()
+  search_limits.in_turn(request, () => {
+    plan_for(db.snapshot(tx => holds.held_unit(edit tx, own)), new.items)
+  })
+}
+
+fn replace_list(caller: SearchingHolder, edit tx: Tx, tried: Plan) -> holds.Hold {
+  own = access.own_hold(caller.holder)
+  plan = up_to_date(tried, holds.held_unit(edit tx, own.read_only()))
+  tx.must_change(
+    "update {own} set items = {json.AsText(plan.items)}, layout = {json.AsText(plan.layout)}"
+  )
+
+  holds.show(edit tx, own.read_only())
 }

@@ -1,7 +1,7 @@
 import keys
 import server/scenarios { kill, start, wait }
 import ./hold_scenes {
-  Ask, crates, layout, list_of, offered, refusal, unit_a, unit_b, visitor, with_two_units,
+  Ask, crates, hold, layout, list_of, offered, refusal, unit_a, unit_b, visitor, with_two_units,
 }
 import ./samples { item, size }
 import ./scenes { NewUnit }
@@ -118,5 +118,59 @@ test "a retry makes no second hold, and isn't shown the token" {
     token = ask.send(retrying).text_at("token")
     expect refusal(ask.send(retrying)) == "409 already_done"
     expect scenarios.count_writes_containing(token) == 0
+  })
+}
+
+test "a list is only replaced by one that the unit takes as it's now measured" {
+  with_two_units(ann => {
+    (cy, other) = (hold(unit_a), hold(unit_b))
+    replaced = cy.put("/hold/items", list_of(crates(16)))
+    expect replaced.status() == 200 and replaced.json_at("items") == json.encode(crates(16))
+    expect layout(replaced).size == 16
+    expect layout(replaced).map(piece => (piece.y, piece.z, piece.x)).is_sorted()
+
+    crowded = cy.put("/hold/items", list_of(crates(17)))
+    expect refusal(crowded) == "409 does_not_fit"
+    expect crowded.text_at("defeated_by.0.reason") == "no_room"
+    expect cy.put("/hold/items", list_of([])).status() == 400
+    expect ann.put("/hold/items", list_of(crates(1))).status() == 401
+    expect cy.get("/hold").body == replaced.body and layout(other.get("/hold")).size == 5
+
+    expect ann.patch("/units/1", `{"size":{"depth":150}}`).status() == 200
+    expect layout(cy.put("/hold/items", list_of(crates(17)))).size == 17
+
+    expect cy.post("/hold/cancel", "").status() == 200
+    for count in [1, 99] {
+      expect refusal(cy.put("/hold/items", list_of(crates(count)))) == "409 hold_ended"
+    }
+  })
+}
+
+test "a late retry doesn't bring back an older list" {
+  with_two_units(_ => {
+    cy = hold(unit_a)
+    retrying = cy.with_header("idempotency-key", "k")
+    first = retrying.put("/hold/items", list_of(crates(1)))
+    expect cy.put("/hold/items", list_of(crates(2))).status() == 200
+    expect retrying.put("/hold/items", list_of(crates(1))).body == first.body
+    expect layout(cy.get("/hold")).size == 2
+  })
+}
+
+test "searches, holds and new lists share an address's 60 a minute" {
+  (address, other) = each(("192.0.2.7", "192.0.2.8"), ("2001:db8:1::1", "2001:db8:2::1"))
+  with_two_units(_ => {
+    token = Ask(unit_a).send(visitor(address)).text_at("token")
+    cy = visitor(address).with_header("authorization", "Bearer {token}")
+    list = list_of(crates(1))
+    for _ in 0..19 { expect Ask(99).send(cy).status() == 404 }
+    for _ in 0..20 { expect cy.put("/hold/items", list).status() == 200 }
+    for _ in 0..20 { expect cy.post("/search", list).status() == 200 }
+    for reply in [Ask(unit_b).send(cy), cy.put("/hold/items", list), cy.post("/search", list)] {
+      expect reply.status() == 429
+    }
+
+    expect cy.get("/hold").status() == 200 and cy.post("/hold/cancel", "").status() == 200
+    expect Ask(unit_b).send(visitor(other)).status() == 201
   })
 }

@@ -1,10 +1,14 @@
 // Customers share the server. Computing takes none of a scene's time, so these make a search slow
 // by making the database slow.
+import json
 import keys
+import sql
 import tasks
+import server/db
 import server/scenarios { Reply, anonymous, set_peer, wait }
 import server/test_db
 import ./database
+import ./hold_scenes { Ask, crates, list_of, refusal, unit_a, unit_b }
 import ./main
 import ./scenes
 
@@ -61,5 +65,44 @@ test "a search that fails gives up its turn" {
     set_peer("sql", :ok)
     wait(10s)
     expect search_from(office).status() == 200
+  })
+}
+
+// This only slows the requests that read a unit, so the others reach their turn at once.
+fn lock_units(seconds: Int) {
+  with db.Pool = db.new_pool(), db.Db = test_db.of_scene() {
+    lock: Sql = "lock table unit"
+    db.transaction_no_retry(tx => {
+      // A transaction is rolled back if it's idle for long.
+      for _ in 0..seconds {
+        _ = tx.execute_and_count(db.unchecked(lock))
+        wait(1s)
+      }
+    })
+  }
+}
+
+test "holds and new lists wait for a turn as searches do, and take one up" {
+  hold_scenes.with_two_units(_ => {
+    cy = hold_scenes.hold(unit_a).with_timeout(2m)
+    calls = [
+      cy.new_request("POST", "/search", one_box),
+      cy.new_request("POST", "/holds", json.encode(Ask(unit_b))),
+      cy.new_request("PUT", "/hold/items", list_of(crates(1))),
+    ]
+
+    // Two of one kind are under way when one of the next kind comes.
+    first = each(0..3)
+    (_, replies) = tasks.all(
+      () => lock_units(15),
+      () => tasks.map_index(3, at => {
+        wait(1s * (at + 1))
+        calls[(first + at / 2) % 3].send()
+      }),
+    )
+
+    expect replies[..2].map(it => it.status()).sorted()
+      == if first == 1 { [201, 404] } else { [200, 200] }
+    expect refusal(replies[2]) == "429 too_many_searches"
   })
 }

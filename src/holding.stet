@@ -107,7 +107,7 @@ fn add_hold(_: Anyone<Searches>, edit tx: Tx, tried: TriedHold) -> http.Response
   unit = asked.available_unit(edit tx, address)
   plan = up_to_date(tried.plan, unit)
   on_unit = access.holds_on(unit.id)
-  tx.execute("update {on_unit} set status = 'expired' where {access.has_lapsed()}")
+  _ = holds.expire_lapsed(edit tx, on_unit)
 
   token = auth.new_token()
   id = error.found(tx.execute_one<Int>("""

@@ -78,6 +78,17 @@ pub fn list_live(edit tx: Tx, holds: sql.Rows<Holds>, wanted: db.PageRequest) ->
   Page { items: page.items.map(hold => hold.summary(held)), next: page.next }
 }
 
+// Records that those of the holds whose time is up have expired, and returns those that are live.
+// A change calls this before it relies on a hold being over. Otherwise a request that began just
+// before `until`, or one after the clock was set back, could still take the hold for live.
+pub fn expire_lapsed<W: sql.Ownership>(
+  edit tx: Tx,
+  holds: sql.Writable<Holds, W>,
+) -> sql.Rows<Holds> {
+  tx.execute("update {holds} set status = 'expired' where {access.has_lapsed()}")
+  holds.where(access.is_live()).read_only()
+}
+
 // ## One hold
 // Each of these takes rows that have been narrowed to `one`, and fails with 404 if there's none.
 

@@ -14,6 +14,7 @@ import ./facilities
 import ./items { Dimensions, Inches }
 import ./names { Name }
 import ./openings { Door, Elevator, Opening }
+import ./protection
 import ./quotas
 
 pub fn add_routes(edit router: http.Router<Text>) {
@@ -92,7 +93,9 @@ fn replace_opening(manager: Manager, edit tx: Tx, id: Id<Openings>, new: Details
     where id = {id} returning *
     """)
 
-  error.found(changed).named()
+  opening = error.found(changed).named()
+  protection.check_changed_opening(edit tx, manager, opening)
+  opening
 }
 
 // A foreign key refuses this with 409 while the opening is on the way to a unit.

@@ -14,6 +14,7 @@ import ./facilities
 import ./items { Dimensions, Inches }
 import ./names { Name }
 import ./openings { Door }
+import ./protection
 import ./quotas
 
 pub fn add_routes(edit router: http.Router<Text>) {
@@ -121,10 +122,17 @@ fn change_unit(manager: Manager, edit tx: Tx, id: Id<Units>, patch: Patch<Detail
 
   unit = Unit { ..before, details: Flat(new) }
   if new.way != before.details.value.way { save_way(edit tx, manager, unit) }
+  if new.vacant {
+    protection.check_changed_unit(edit tx, manager, id)
+  } else {
+    protection.check_not_held(edit tx, manager, id)
+  }
+
   unit
 }
 
 fn delete_unit(manager: Manager, edit tx: Tx, id: Id<Units>) {
+  protection.check_not_held(edit tx, manager, id)
   tx.must_change("delete from {access.units(manager)} where id = {id}")
 }
 

@@ -1,0 +1,119 @@
+// Requests that are sent at once, each tried in many orders.
+import json
+import keys
+import tasks
+import server/scenarios { Call, set_peer, wait }
+import ./hold_scenes { Ask, crates, hold, layout, list_of, unit_a, unit_b, visitor, with_two_units }
+import ./scenes { NewUnit }
+
+with scenarios
+with Keys, keys.KeyChecks = scenes.test_keys()
+
+fn race(calls: [Call]) -> List<Int> {
+  simulate(only: [], () => tasks.map(calls, call => call.send().status()))
+}
+
+fn holding(unit_id: Int, address: Str = hold_scenes.home) -> Call {
+  visitor(address).new_request("POST", "/holds", json.encode(Ask(unit_id)))
+}
+
+test "of twenty customers who ask for a unit at once, one gets it" {
+  set_time_limit(120s)
+  with_two_units(ann => {
+    statuses = race(List.filled_by(20, at => holding(unit_a, "192.0.2.{at + 1}")))
+    expect statuses.sorted() == [201] + List.filled(19, 404)
+    expect ann.get("/facilities/1/holds").int_at("items.size") == 1
+  })
+}
+
+test "an address that asks for eight units at once gets five" {
+  set_time_limit(120s)
+  with_two_units(ann => {
+    for id in 3..=8 {
+      _ = scenes.add_unit(ann, 1, NewUnit { label: "{id}", monthly_cents: 6_500 })
+    }
+
+    statuses = race(List.filled_by(8, at => holding(at + 1)))
+    expect statuses.sorted() == List.filled(5, 201) + List.filled(3, 429)
+  })
+}
+
+// ## A customer and a manager
+
+// With a slow database, this starts the manager's request at each step of the customer's.
+fn overlap(customers: Call, managers: Call) -> (Int, Int) {
+  step = each(0..=25)
+  set_peer("sql", :slow(10ms))
+  statuses = tasks.all(
+    () => customers.send().status(),
+    () => {
+      wait(20ms * step)
+      managers.send().status()
+    },
+  )
+
+  // If the manager could still win from the last step, there would be too few.
+  expect step < 25 or statuses.0 < 300
+  statuses
+}
+
+test "a unit is either held, or else shrunk, let, deleted or cut off" {
+  set_time_limit(120s)
+  (method, path, body, changed, refused) = each(
+    ("PATCH", "/units/2", `{"size":{"width":29},"door":{"width":29}}`, 200, 409),
+    ("PATCH", "/units/2", `{"vacant":false}`, 200, 404),
+    ("DELETE", "/units/2", "", 204, 404),
+    ("PUT", "/openings/1", `{"kind":"door","name":"Hatch","width":29,"height":80}`, 200, 409),
+  )
+
+  with_two_units(ann => {
+    statuses = overlap(holding(unit_b), ann.new_request(method, path, body))
+    expect statuses == (201, 409) or statuses == (refused, changed)
+  })
+}
+
+test "a unit that's remeasured while it's being packed is packed again" {
+  set_time_limit(120s)
+  with_two_units(ann => {
+    narrowing = ann.new_request("PATCH", "/units/1", `{"size":{"width":59}}`)
+    statuses = overlap(holding(unit_a), narrowing)
+    unit = ann.get("/units/1")
+    (width, held) = (unit.int_at("size.width"), ann.get("/holds/{unit.int_at("hold_id")}"))
+    expect statuses == (201, if width == 59 { 200 } else { 409 })
+    expect layout(held).all(piece => piece.x + piece.size.width <= width)
+  })
+}
+
+test "a list either grows, or else its unit shrinks" {
+  set_time_limit(120s)
+  with_two_units(ann => {
+    statuses = overlap(
+      hold(unit_a).new_request("PUT", "/hold/items", list_of(crates(16))),
+      ann.new_request("PATCH", "/units/1", `{"size":{"depth":60}}`),
+    )
+
+    after = (layout(ann.get("/holds/1")).size, ann.get("/units/1").int_at("size.depth"))
+    expect (statuses, after) == ((200, 409), (16, 120))
+      or (statuses, after) == ((409, 200), (5, 60))
+  })
+}
+
+test "as a hold expires, either it's moved in or the next customer gets the unit" {
+  set_time_limit(120s)
+  with_two_units(ann => {
+    until = Clock.now() + 10s
+    expect Ask { ..Ask(unit_a), until }.send().status() == 201
+
+    wait(until - Clock.now() - 20ms * each(0..10))
+    set_peer("sql", :slow(10ms))
+    statuses = tasks.all(
+      () => ann.post("/holds/1/move_in", "").status(),
+      () => {
+        wait(until - Clock.now())
+        Ask(unit_a).send().status()
+      },
+    )
+
+    expect statuses == (200, 404) or statuses == (409, 201)
+  })
+}

@@ -1,5 +1,6 @@
 // The tables.
 import server/db
+import server/db_rules
 import server/idempotency_sql
 
 pub type Migrations {}
@@ -109,5 +110,11 @@ pub Migrations is db.Schema {
         create index held_by_address on hold (address, until) where status = 'held'
         """,
     ).block_rollback(),
+    db_rules.always(
+      "held_unit_is_vacant",
+      "unit",
+      "vacant or not exists (select 1 from hold where unit_id = unit.id and status = 'held')",
+    ),
+    db_rules.on_delete("held_unit_stays", "hold", "old.status <> 'held'"),
   ]
 }

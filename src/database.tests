@@ -91,3 +91,25 @@ test "the database keeps no token for the admin, even one from before that rule"
     expect is_saved("update manager set token_hash = 'c' where name = 'ann'")
   })
 }
+
+fn add_hold(token_hash: Str) -> Sql {
+  """
+    insert into hold (facility_id, unit_id, token_hash, address, status,
+      monthly_cents, name, contact, until, items, layout)
+    values (1, 1, {token_hash.bytes}, '', 'held', 0, 'a', 'a', now() + interval '1 day', '[]', '[]')
+    """
+}
+
+test "the database doesn't let a held unit be held again, let or deleted" {
+  scenes.with_rows([two_facilities], () => {
+    expect is_saved(add_hold("a"))
+    expect not is_saved(add_hold("b"))
+    expect not is_saved("update unit set vacant = false")
+    expect not is_saved("delete from unit")
+
+    expect is_saved("update hold set status = 'cancelled'")
+    expect is_saved("update unit set vacant = false")
+    expect not is_saved(add_hold("c"))
+    expect is_saved("delete from unit")
+  })
+}

@@ -9,13 +9,14 @@ TOKEN = "the-admin-token-for-this-script"
 SIDES = ("width", "depth", "height")
 
 
-def call(path, body=None, customer=1):
+def call(path, body=None, customer=1, token=TOKEN, method=None):
     """Each customer has an address of their own, which is given as a proxy would give it."""
     request = urllib.request.Request(
         os.environ["URL"] + path,
         data=None if body is None else json.dumps(body).encode(),
+        method=method,
         headers={
-            "authorization": f"Bearer {TOKEN}",
+            "authorization": f"Bearer {token}",
             "content-type": "application/json",
             "x-forwarded-for": f"192.0.2.{customer}",
         },

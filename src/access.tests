@@ -3,6 +3,7 @@ import server/access_test { Customer }
 import server/request_search
 import server/scenarios
 import server/two_worlds
+import ./hold_scenes { Ask }
 import ./samples { item, size }
 import ./scenes { with_server }
 
@@ -21,7 +22,31 @@ fn set_up_manager(name: Str) -> Customer {
   _ = scenes.add_facility(manager, "{name} annex")
   turn_a_page(manager, "/facilities")
   search(manager, facility)
-  Customer { people: [manager], staff: [scenes.admin()], staff_only: ["/managers/*"] }
+  for ending in ["move_in", "cancel"] {
+    id = hold_new_unit(manager, facility, lift, "{name} {ending}").int_at("id")
+    expect manager.post("/holds/{id}/{ending}", "").status() == 200
+  }
+
+  token = hold_new_unit(manager, facility, lift, "{name} held").text_at("token")
+  holder = scenes.with_token("{name}'s customer", token)
+  expect holder.put("/hold/items", hold_scenes.list_of(hold_scenes.crates(2))).status() == 200
+  Customer {
+    people: [manager, holder],
+    staff: [scenes.admin()],
+    staff_only: ["/managers/*"],
+    refused: [(holder, "/* except /hold /hold/* /holds /search /directory /healthz")],
+  }
+}
+
+fn hold_new_unit(
+  manager: scenarios.TestClient,
+  facility: Int,
+  lift: Int,
+  name: Str,
+) -> scenarios.Reply {
+  unit = scenes.NewUnit { label: name, way: [lift] }
+  ask = Ask(scenes.add_unit(manager, facility, unit))
+  Ask { ..ask, name, contact: name, monthly_cents: unit.monthly_cents }.send(scenarios.anonymous())
 }
 
 // Generated requests are variations on these, so they use every field, and get a fit, a unit that's
@@ -88,5 +113,24 @@ test "nobody else can tell anything about a unit that's let" {
 
     _ = scenes.post_unit(bo, facility, cheap)
     _ = scenes.post_unit(bo, scenes.add_facility(bo), scenes.NewUnit { label: "cheap" })
+  })
+}
+
+test "nobody else can tell a held unit from one that's let" {
+  hold_scenes.with_two_units(ann => {
+    neighbor = hold_scenes.hold(hold_scenes.unit_b)
+    calls = [scenes.add_manager("bo"), neighbor].flat_map(outsider => [
+      outsider.new_request("POST", "/search", hold_scenes.list_of(hold_scenes.crates(17))),
+      outsider.new_request("POST", "/holds", json.encode(Ask(hold_scenes.unit_a))),
+      outsider.new_request("GET", "/hold", ""),
+      outsider.new_request("PATCH", "/units/1", `{"vacant":false}`),
+      outsider.new_request("DELETE", "/units/1", ""),
+      outsider.new_request("PUT", "/openings/1", scenes.lift.replace("42", "1")),
+    ])
+
+    _ = hold_scenes.hold(hold_scenes.unit_a)
+    while_held = calls.map(call => call.send().body)
+    expect ann.post("/holds/2/move_in", "").status() == 200
+    expect calls.map(call => call.send().body) == while_held
   })
 }

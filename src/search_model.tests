@@ -1,11 +1,11 @@
-// Draws facilities, ways, vacancies and lists, records them through the managers' routes, and
-// judges every reply of POST /search by NOTES.md's rules. It works those out from its own records,
-// and only asks the real code what the packing leaves over, since no rule says that.
+// Draws facilities, ways, vacancies, holds and lists, records them through the routes, and judges
+// every search, hold and change by NOTES.md's rules. It works those out from its own records, and
+// only asks the real code how it packs a unit, since no rule says that.
 import format { Flat }
 import json { Json }
 import keys
 import sim
-import server/scenarios { TestClient, anonymous }
+import server/scenarios { Reply, TestClient, anonymous, move_clock }
 import ./items { Dimensions, Item, Strength }
 import ./layout_checks
 import ./layouts { Block, Placement }
@@ -13,6 +13,7 @@ import ./openings { Door, Opening }
 import ./packing
 import ./samples { door, elevator, size }
 import ./scenes { NewUnit }
+import ./hold_scenes
 
 with scenarios
 with Keys, keys.KeyChecks = scenes.test_keys()
@@ -28,10 +29,10 @@ data Search is Json {
 }
 
 data Results is Json { fits: List<Fit>, misses: List<Miss>, miss_count: Int }
-data Fit { unit: Unit, layout: List<Piece> }
+data Fit is Json { unit: Unit, layout: List<Piece> }
 data Piece { item: Size, name: Text, x: Size, y: Size, z: Size, size: Dimensions }
 data Miss { unit: Unit, defeated_by: List<Defeat> }
-data Defeat { item: Int, name: Text, pieces: Int, reason: Text, opening: Passage? = none }
+data Defeat is Json { item: Int, name: Text, pieces: Int, reason: Text, opening: Passage? = none }
 data Facility { id: Int, name: Text, address: Text, city: Text }
 data Passage { id: Int, name: Text, opening: Flat<Opening> }
 data NewPassage is Json { name: Text, opening: Flat<Opening> }
@@ -118,6 +119,37 @@ fn expect_layout(fit: Fit, belongings: [Item]) {
   layout_checks.expect_turnable(placements, belongings, fit.unit.size, fit.unit.door)
 }
 
+// Whether everything gets in, and each piece is inside and can be turned as it's shown.
+fn keeps(unit: Unit, belongings: [Item], layout: [Piece]) -> Bool {
+  defeats(belongings, unit).all(defeat => defeat.reason == "no_room") and layout.all(piece => {
+    Dimensions { width, depth, height } = piece.size
+    can_turn = F64(width).hypot(F64(depth)) <= F64(min(unit.size.width, unit.size.depth))
+    piece.x + width <= unit.size.width
+      and piece.y + depth <= unit.size.depth
+      and piece.z + height <= unit.size.height
+      and (not belongings[piece.item].upright or width <= unit.door.width or can_turn)
+  })
+}
+
+// Judges the reply to a new hold or a new list, and returns its layout if the list fits.
+fn expect_held(reply: Reply, unit: Unit, belongings: [Item]) -> List<Piece>? {
+  named = defeats(belongings, unit)
+  if not named.is_empty() {
+    expect json.decode_strict<List<Defeat>>(reply.json_at("defeated_by")) == named
+    return none
+  }
+
+  searched = packing.pack(belongings, unit.size, unit.door).placements.map(piece => {
+    Block { x, y, z, .. } = piece.block
+    Piece { item: piece.item, name: belongings[piece.item].name, x, y, z, size: piece.block.size }
+  })
+
+  fit = json.decode<Fit>(reply.body)
+  expect fit == Fit { unit, layout: searched.sorted_by(piece => (piece.y, piece.z, piece.x)) }
+  expect_layout(fit, belongings)
+  fit.layout
+}
+
 fn expect_results(found: Results, asked: Search, vacant: [Unit]) {
   in_area = vacant
     .filter(unit => asked.facility_id is none or asked.facility_id == unit.facility.id)
@@ -191,11 +223,15 @@ fn any_search() -> Search {
 
 // ## What the managers have recorded
 
+data Hold { id: Int, customer: TestClient, until: Moment, items: List<Item>, layout: List<Piece> }
+
+// `holds` has the live ones, by their units' ids.
 data Site {
   manager: TestClient,
   facility: Facility,
   passages: List<Passage>,
   units: Map<Int, NewUnit>,
+  holds: Map<Int, Hold> = Map(),
 }
 
 fn Site.new(manager: TestClient, name: Str, city: Str) -> Site {
@@ -227,6 +263,7 @@ type Change = add_unit | change_unit | flip_vacancy | delete_unit | correct_open
 
 // A label is new at each step.
 fn Site.apply(edit self, change: Change, label: Str) {
+  before = copy self
   match change {
     :add_unit => {
       unit = any_unit(label, @passages)
@@ -234,26 +271,42 @@ fn Site.apply(edit self, change: Change, label: Str) {
     }
     :change_unit => if @any_unit_id() is some(id) {
       @units[id] = any_unit(label, @passages)
-      expect @manager.patch("/units/{id}", json.encode(@units[id])).status() == 200
+      @keep_or_undo(before, @manager.patch("/units/{id}", json.encode(@units[id])), 200)
     }
     :flip_vacancy => if @any_unit_id() is some(id) {
       @units[id].vacant = not @units[id].vacant
-      expect @manager.patch("/units/{id}", "\{\"vacant\":{@units[id].vacant}\}").status() == 200
+      patch = json.object().put("vacant", @units[id].vacant).finish()
+      @keep_or_undo(before, @manager.patch("/units/{id}", patch), 200)
     }
     :delete_unit => if @any_unit_id() is some(id) {
       _ = @units.swap_remove(id)
-      expect @manager.delete("/units/{id}").status() == 204
+      @keep_or_undo(before, @manager.delete("/units/{id}"), 204)
     }
     :correct_opening => {
       (at, new) = (Sim.below(@passages.size), any_passage())
       @passages[at] = Passage { id: @passages[at].id, name: new.name, opening: new.opening }
-      expect @manager.put("/openings/{@passages[at].id}", json.encode(new)).status() == 200
+      @keep_or_undo(before, @manager.put("/openings/{@passages[at].id}", json.encode(new)), 200)
     }
     :move_city => {
       @facility.city = sim.one_of(["Tulsa", "Reno"])
       body = json.object().put("city", @facility.city).finish()
       expect @manager.patch("/facilities/{@facility.id}", body).status() == 200
     }
+  }
+}
+
+// The change has been made to these records, and has to be refused just if it broke a hold.
+fn Site.keep_or_undo(edit self, before: Site, reply: Reply, success: Int) {
+  vacant = @vacancies()
+  broken = @holds.filter_map((id, hold) => {
+    is_kept = vacant.any(unit => unit.id == id and keeps(unit, hold.items, hold.layout))
+    if is_kept { none } else { some(hold.id) }
+  })
+
+  expect reply.status() == if broken.is_empty() { success } else { 409 }
+  if not broken.is_empty() {
+    expect reply.json_at("hold_ids") == json.encode(broken.sorted())
+    self = before
   }
 }
 
@@ -273,6 +326,91 @@ test "every search is answered by the rules, as managers change their records" (
       reply = anonymous().post("/search", json.encode(asked))
       expect reply.status() == 200
       expect_results(json.decode_strict<Results>(reply.body), asked, sites.flat_map(Site.vacancies))
+    }
+  })
+}
+
+// ## Holds
+
+fn Site.on_offer(self) -> List<Unit> { @vacancies().filter(unit => not @holds.has(unit.id)) }
+
+fn Site.ask_for_hold(edit self, id: Int) {
+  (belongings, until) = (any_search().items[..1], Clock.now() + 1h * between(1, 30) - 30m)
+  ask = hold_scenes.Ask {
+    unit_id: id,
+    items: belongings,
+    monthly_cents: @units[id].monthly_cents,
+    until,
+  }
+
+  reply = ask.send(anonymous())
+  if @holds.size == 5 {
+    expect reply.text_at("code") == "too_many_holds"
+  } else if @on_offer().first_where(unit => unit.id == id) is some(unit) {
+    layout = expect_held(reply, unit, belongings) else return
+    customer = scenes.with_token("customer", reply.text_at("token"))
+    @holds[id] = Hold { id: reply.int_at("id"), customer, until, items: belongings, layout }
+  } else {
+    expect reply.status() == 404
+  }
+}
+
+fn shrunk(inches: Size) -> Size { between(max(inches - 2, 1), inches) }
+
+type HoldChange = shrink_unit | replace_list | cancel | move_in
+
+fn Site.change_hold(edit self, change: HoldChange) {
+  held = @vacancies().filter(unit => @holds.has(unit.id))
+  if held.is_empty() { return }
+  unit = sim.one_of(held)
+  (id, hold, before) = (unit.id, copy @holds[unit.id], copy self)
+  match change {
+    :shrink_unit => {
+      room = size(shrunk(unit.size.width), shrunk(unit.size.depth), shrunk(unit.size.height))
+      @units[id].size = room
+      @units[id].door = Door {
+        width: shrunk(min(unit.door.width, room.width)),
+        height: room.height,
+      }
+
+      @keep_or_undo(before, @manager.patch("/units/{id}", json.encode(@units[id])), 200)
+    }
+    :replace_list => {
+      belongings = any_search().items
+      reply = hold.customer.put("/hold/items", hold_scenes.list_of(belongings))
+      layout = expect_held(reply, unit, belongings) else return
+      @holds[id] = Hold { ..hold, items: belongings, layout }
+    }
+    :cancel | :move_in => {
+      expect @manager.post("/holds/{hold.id}/{change.name}", "").status() == 200
+      _ = @holds.swap_remove(id)
+      @units[id].vacant = change is :cancel
+    }
+  }
+}
+
+test "every hold is made, kept and ended by the rules, as its records change" (_seed: sim.Seed) {
+  set_time_limit(120s)
+  scenes.with_server(() => {
+    var site = Site(scenes.add_manager("ann"), "Dock", "Tulsa")
+    for step in 0..10 { site.apply(:add_unit, "first {step}") }
+    for step in 0..20 {
+      if site.any_unit_id() is some(id) { site.ask_for_hold(id) }
+      site.apply(sim.one_of(Change.all), "later {step}")
+      if step % 2 == 1 { site.change_hold(sim.one_of(HoldChange.all)) }
+      move_clock(1h)
+      now = Clock.now()
+      site.holds.retain((_, hold) => hold.until > now)
+
+      for _, hold in site.holds {
+        shown = json.decode<Fit>(hold.customer.get("/hold").body)
+        expect shown.layout == hold.layout and site.vacancies().has(shown.unit)
+        expect_layout(shown, hold.items)
+      }
+
+      asked = any_search()
+      found = json.decode_strict<Results>(anonymous().post("/search", json.encode(asked)).body)
+      expect_results(found, asked, site.on_offer())
     }
   })
 }

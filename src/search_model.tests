@@ -357,7 +357,7 @@ fn Site.ask_for_hold(edit self, id: Int) {
 
 fn shrunk(inches: Size) -> Size { between(max(inches - 2, 1), inches) }
 
-type HoldChange = shrink_unit | replace_list | cancel | move_in
+type HoldChange = shrink_unit | narrow_way | replace_list | cancel | move_in
 
 fn Site.change_hold(edit self, change: HoldChange) {
   held = @vacancies().filter(unit => @holds.has(unit.id))
@@ -374,6 +374,11 @@ fn Site.change_hold(edit self, change: HoldChange) {
       }
 
       @keep_or_undo(before, @manager.patch("/units/{id}", json.encode(@units[id])), 200)
+    }
+    :narrow_way => if @passages.find_where(passage => unit.way.has(passage)) is some(at) {
+      new = NewPassage { name: "hatch", opening: Flat(door(between(1, 5), between(1, 5))) }
+      @passages[at] = Passage { id: @passages[at].id, name: new.name, opening: new.opening }
+      @keep_or_undo(before, @manager.put("/openings/{@passages[at].id}", json.encode(new)), 200)
     }
     :replace_list => {
       belongings = any_search().items
@@ -397,7 +402,7 @@ test "every hold is made, kept and ended by the rules, as its records change" (_
     for step in 0..20 {
       if site.any_unit_id() is some(id) { site.ask_for_hold(id) }
       site.apply(sim.one_of(Change.all), "later {step}")
-      if step % 2 == 1 { site.change_hold(sim.one_of(HoldChange.all)) }
+      site.change_hold(sim.one_of(HoldChange.all))
       move_clock(1h)
       now = Clock.now()
       site.holds.retain((_, hold) => hold.until > now)

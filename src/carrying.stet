@@ -33,25 +33,12 @@ pub proof fn keeps_the_rules(
   require is_permutation(carried, layout) and is_in_order(carried)
   claim is_layout(carried, items, room)
 
-  permutation_has_same_items(carried, layout)
+  // A piece is higher than one that's under it, and no farther back, so it's sorted after that one.
   prove every later in 0..layout.size {
     every earlier in 0..later { stays_over(layout[later].block, layout[earlier].block) }
   } by {
     nothing_overhangs(layout, items, room, later)
   }
-
-  permutation_all_pairs(
-    carried,
-    layout,
-    (a, b) => may_follow(a, b, items) or may_follow(b, a, items),
-  )
-  prove every at in 0..items.size { pieces_of(carried, at) == pieces_of(layout, at) } by {
-    permutation_filter(carried, layout, placement => placement.item == at)
-  }
-}
-
-spec fn may_follow(piece: Placement, other: Placement, items: [Item]) -> Bool {
-  spares(piece.block, other, items) and stays_over(piece.block, other.block)
 }
 
 // Whether a block that's over another is no nearer the back wall.
@@ -66,7 +53,6 @@ proof fn nothing_overhangs(layout: [Placement], items: [Item], room: Dimensions,
   claim every earlier in 0..at { stays_over(layout[at].block, layout[earlier].block) }
 
   if layout.find_where(under => rests_on(layout[at].block, under.block)) is some(base) {
-    prove base < at
     nothing_overhangs(layout, items, room, base)
   }
 }

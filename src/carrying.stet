@@ -1,8 +1,6 @@
 // Lists a layout in the order in which its pieces are carried in.
 import ./items { Dimensions, Item }
-import ./layouts {
-  Block, Placement, is_layout, is_sound, pieces_of, rests_on, shares_floor, spares,
-}
+import ./layouts { Block, Placement, is_layout, is_sound, rests_on, shares_floor }
 
 // From the back wall forward, then from the floor up, and then from left to right.
 pub fn in_order(layout: [Placement]) -> List<Placement> {

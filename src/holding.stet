@@ -15,6 +15,7 @@ import ./plans { Plan }
 import ./refusals
 import ./search { Belongings }
 import ./search_limits { Searches, SearchingHolder }
+import ./trials
 import ./units { Cents }
 import ./vacancies { Vacancy }
 
@@ -35,6 +36,8 @@ fn plan_for(unit: Vacancy, belongings: [Item]) -> Plan {
   claim if succeeds {
     result.unit == unit.candidate().measurements and result.items == belongings
   }
+
+  claim fails == (trials.try_unit(unit.candidate().measurements, belongings) is :defeated(_))
 
   match plans.make(unit.candidate().measurements, belongings) {
     :fits(plan) => plan

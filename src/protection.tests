@@ -21,7 +21,12 @@ fn narrow_lift(manager: TestClient, inches: Int) -> Reply {
 test "a held unit takes any change that leaves its layout and its customer's price alone" {
   with_two_units(ann => {
     made = Ask(unit_a).send()
-    for patch in [`{"monthly_cents":7000}`, `{"size":{"depth":60}}`, `{"way":[],"vacant":true}`] {
+    for patch in [
+      `{"monthly_cents":7000}`,
+      `{"size":{"depth":60}}`,
+      `{"size":{"depth":120}}`,
+      `{"way":[],"vacant":true}`,
+    ] {
       expect ann.patch("/units/1", patch).int_at("hold_id") == 1
     }
 

@@ -22,6 +22,15 @@ fn set_up_manager(name: Str) -> Customer {
   _ = scenes.add_facility(manager, "{name} annex")
   turn_a_page(manager, "/facilities")
   search(manager, facility)
+  Customer { people: [manager], staff: [scenes.admin()], staff_only: ["/managers/*"] }
+}
+
+// A manager who has holds, along with the customer of the one that's live.
+fn set_up_holds(name: Str) -> Customer {
+  without_holds = set_up_manager(name)
+  manager = without_holds.people[0]
+  facility = manager.get("/facilities").int_at("items.0.id")
+  lift = manager.get("/facilities/{facility}/openings").int_at("items.0.id")
   for ending in ["move_in", "cancel"] {
     id = hold_new_unit(manager, facility, lift, "{name} {ending}").int_at("id")
     expect manager.post("/holds/{id}/{ending}", "").status() == 200
@@ -31,9 +40,8 @@ fn set_up_manager(name: Str) -> Customer {
   holder = scenes.with_token("{name}'s customer", token)
   expect holder.put("/hold/items", hold_scenes.list_of(hold_scenes.crates(2))).status() == 200
   Customer {
+    ..without_holds,
     people: [manager, holder],
-    staff: [scenes.admin()],
-    staff_only: ["/managers/*"],
     refused: [(holder, "/* except /hold /hold/* /holds /search /directory /healthz")],
   }
 }
@@ -72,16 +80,27 @@ fn turn_a_page(client: scenarios.TestClient, path: Str) {
 // This finds each route by itself, and fails if one manager can see or change another's data.
 test "each route keeps managers apart" {
   set_time_limit(5m)
-  access_test.run(with_server, set_up_manager, [
+  access_test.run(with_server, set_up_holds, [
     :shared("GET /directory"),
     :shared("POST /search"),
     :shared("POST /holds"),
   ])
 }
 
-test "no request makes the server panic or fail" (seed: request_search.Seed) {
+// A search takes about a minute however few requests it's given, so these try fewer than 128 seeds.
+type SomeSeeds = u8 where it < 32
+type FewSeeds = u8 where it < 8
+
+test "no request makes the server panic or fail" (seed: SomeSeeds) {
   set_time_limit(5m)
-  request_search.run(with_server, seed, set_up_manager)
+  request_search.run(with_server, seed, set_up_manager, except: [
+    "POST /hold/cancel", "PUT /hold/items",
+  ])
+}
+
+test "no request about a hold makes the server panic or fail" (seed: FewSeeds) {
+  set_time_limit(15m)
+  request_search.run(with_server, seed, set_up_holds)
 }
 
 // The access test leaves out the public routes, since they show every manager's rows.

@@ -1,8 +1,8 @@
 # Notes
 
 ## Open questions about the spec
-- Should an ended hold forget its customer's name and contact after a while? For now they're kept until the unit is deleted.
-- Should a customer who loses their token be able to get another? For now they can't, even if the 201 itself was lost, and have to ask the manager to cancel the hold.
+- What should a customer be told if their hold expired under 24 hours ago, but its unit has since been held, let or remeasured? The ticket would make the hold live again, which would break rule 10 or 11, so those rules win. For now it's 409 `unit_taken` or `unit_changed`, after the ticket's own refusals.
+- Should there be an end to how long a hold can be kept? For now a customer can keep moving its date, and so keep the unit at the old price. A manager can cancel a live hold, but not an expired one that may yet come back.
 
 ## Rules that must always hold
 1. If I'm offered a unit, each of my things goes through every door and elevator on the way to it.
@@ -17,6 +17,8 @@
 10. While I hold a unit, nobody else is offered it, holds it or rents it, even if we ask at the same moment.
 11. While I hold a unit, my things can get in and my layout keeps every rule, whatever anyone changes.
 12. Only I and the unit's manager can see or end my hold.
+13. Changing my date never changes my price, my list or my layout.
+14. A hold that was cancelled or moved in never becomes live again.
 
 ## Other rules
 - Every item has to be marked either as fragile or as bearing weight. There are no weights: what bears weight bears any.
@@ -41,6 +43,10 @@
 - A unit with no live hold has no `hold_id`, and `hold_ids` are in order of id.
 - The database's clock says when a hold expires, and whether `until` is in range. `until` may have an offset, and is shown in UTC.
 - A request that's invalid gets its 400 before any refusal about a hold, and `hold_ended` comes before `does_not_fit`.
+- A hold's customer can move its `until` any number of times, to at most 14 days from then, and that isn't a search. It brings back a hold that expired under 24 hours ago, unless the address that made it has five live holds.
+- An expired hold only comes back if its unit is vacant, nobody holds it, and it still takes the list and the kept layout. Only how things stand now counts, and not what happened in between, nor the unit's price.
+- An ended hold keeps its name and contact until its unit is deleted.
+- A lost token isn't replaced, even if the 201 itself was lost. The customer has to ask the manager to cancel the hold.
 - A refused hold or list still counts as a search. A hold counts toward the five of the address that made it, wherever its token is used.
 - An address is an IPv4 address or an IPv6 /48, for holds as for searches.
 - A hold's token gets 401 on a manager's routes, and so does a manager's on the customer's.

@@ -39,6 +39,7 @@ fn set_up_holds(name: Str) -> Customer {
   token = hold_new_unit(manager, facility, lift, "{name} held").text_at("token")
   holder = scenes.with_token("{name}'s customer", token)
   expect holder.put("/hold/items", hold_scenes.list_of(hold_scenes.crates(2))).status() == 200
+  expect holder.put("/hold/until", hold_scenes.date_in(48h)).status() == 200
   Customer {
     ..without_holds,
     people: [manager, holder],
@@ -94,7 +95,7 @@ type FewSeeds = u8 where it < 8
 test "no request makes the server panic or fail" (seed: SomeSeeds) {
   set_time_limit(5m)
   request_search.run(with_server, seed, set_up_manager, except: [
-    "POST /hold/cancel", "PUT /hold/items",
+    "POST /hold/cancel", "PUT /hold/items", "PUT /hold/until",
   ])
 }
 

@@ -62,6 +62,9 @@ pub fn hold(unit_id: Int) -> TestClient { customer_of(Ask(unit_id).send()) }
 
 pub fn list_of(belongings: [Item]) -> Text { json.object().put("items", belongings).finish() }
 
+// The body that moves a hold to this long from now.
+pub fn date_in(time: Duration) -> Text { json.object().put("until", Clock.now() + time).finish() }
+
 // The labels of the units that a search for five crates offers.
 pub fn offered() -> List<Text> {
   found = visitor().post("/search", list_of(crates(5)))

@@ -1,5 +1,5 @@
-// The customer's routes that pack a unit for a hold. Each first tries the list in its turn, as a
-// search would. The transaction that saves it then checks everything again.
+// The customer's routes that make a hold and change it. Those that pack a unit first try the list
+// in their turn, as a search would. The transaction that saves it then checks everything again.
 import error
 import json { Json }
 import server/auth
@@ -7,7 +7,7 @@ import server/db { Tx }
 import server/http { Anyone }
 import server/row
 import server/verbs { Verbs }
-import ./access
+import ./access { Holder }
 import ./holds
 import ./items { Item }
 import ./names { Name }
@@ -27,10 +27,20 @@ pub fn add_routes(edit router: http.Router<Text>) {
       own => own.change_after("PUT /hold/items", try_list, replace_list),
     )
   })
+
+  router.with(access.for_holders, own => own.change("PUT /hold/until", change_date))
 }
 
 const holds_per_address = 5
 const max_days = 14
+
+fn check_until(edit tx: Tx, until: Moment) {
+  now = row.required(tx.one<Moment>("select now()"))
+  if not (now < until <= now + 24h * max_days) {
+    refusal = error.bad_request("must be in the future, and at most {max_days} days ahead")
+    fail error.with_field(refusal, "until")
+  }
+}
 
 fn plan_for(unit: Vacancy, belongings: [Item]) -> Plan {
   claim if succeeds {
@@ -71,12 +81,7 @@ data NewHold is Json {
 
 // Fails with the first refusal that applies, short of packing the unit.
 fn NewHold.available_unit(self, edit tx: Tx, address: Str) -> Vacancy {
-  now = row.required(tx.one<Moment>("select now()"))
-  if not (now < @until <= now + 24h * max_days) {
-    refusal = error.bad_request("must be in the future, and at most {max_days} days ahead")
-    fail error.with_field(refusal, "until")
-  }
-
+  check_until(edit tx, @until)
   if access.count_live_holds(edit tx, address) >= holds_per_address {
     fail error.new(429, "your address has {holds_per_address} holds", code: "too_many_holds")
   }
@@ -149,5 +154,17 @@ fn replace_list(caller: SearchingHolder, edit tx: Tx, tried: Plan) -> holds.Hold
     "update {own} set items = {json.AsText(plan.items)}, layout = {json.AsText(plan.layout)}"
   )
 
+  holds.show(edit tx, own.read_only())
+}
+
+// ## Changing its date
+
+data NewDate is Json { until: Moment }
+
+fn change_date(holder: Holder, edit tx: Tx, new: NewDate) -> holds.Hold {
+  check_until(edit tx, new.until)
+  own = access.own_hold(holder)
+  _ = holds.held_unit(edit tx, own.read_only())
+  tx.must_change("update {own} set until = {new.until}")
   holds.show(edit tx, own.read_only())
 }

@@ -221,6 +221,11 @@ pub fn holds_on(unit_id: Int) -> sql.Writable<Holds, sql.Everyone> {
   Holds.whole(Facilities.whole()).shared().where("unit_id = {unit_id}")
 }
 
+// The holds that could stand in the way of one on this unit, from this address.
+pub fn rival_holds(unit_id: Int, address: Str) -> sql.Writable<Holds, sql.Everyone> {
+  Holds.whole(Facilities.whole()).shared().where("unit_id = {unit_id} or address = {address}")
+}
+
 // Whoever can see a hold can see its unit, for as long as the hold is live.
 pub fn units_held_by(holds: sql.Rows<Holds>) -> sql.Rows<VacantUnit> {
   Units.whole(Facilities.whole()).any_owner_read<VacantUnit>(

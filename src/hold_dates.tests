@@ -122,6 +122,20 @@ test "only a hold's token changes its date, and that isn't a search" {
   })
 }
 
+// A request that began just before the old date sees the same as one after the clock is set back.
+test "a hold can't be kept on once its address has made a fifth in its place" {
+  with_two_units(ann => {
+    hold_scenes.add_units_up_to(ann, 6)
+    cy = customer_of(Ask { ..Ask(unit_a), until: Clock.now() + 1h }.send())
+    for id in 2..=5 { _ = hold(id) }
+    scenarios.move_clock(2h)
+    _ = hold(6)
+    scenarios.move_clock(-2h)
+    expect refusal(move(cy, 48h)) == "409 hold_ended"
+    expect ann.get("/facilities/1/holds").int_at("items.size") == 5
+  })
+}
+
 test "a late retry doesn't bring back an older date" {
   with_two_units(_ => {
     cy = hold(unit_a)

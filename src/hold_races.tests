@@ -2,9 +2,9 @@
 import json
 import keys
 import tasks
-import server/scenarios { Call, set_peer, wait }
+import server/scenarios { Call, TestClient, set_peer, wait }
 import ./hold_scenes { Ask, crates, hold, layout, list_of, unit_a, unit_b, visitor, with_two_units }
-import ./scenes { NewUnit }
+import ./scenes
 
 with scenarios
 with Keys, keys.KeyChecks = scenes.test_keys()
@@ -29,10 +29,7 @@ test "of twenty customers who ask for a unit at once, one gets it" {
 test "an address that asks for eight units at once gets five" {
   set_time_limit(120s)
   with_two_units(ann => {
-    for id in 3..=8 {
-      _ = scenes.add_unit(ann, 1, NewUnit { label: "{id}", monthly_cents: 6_500 })
-    }
-
+    hold_scenes.add_units_up_to(ann, 8)
     statuses = race(List.filled_by(8, at => holding(at + 1)))
     expect statuses.sorted() == List.filled(5, 201) + List.filled(3, 429)
   })
@@ -114,6 +111,47 @@ test "as a hold expires, either it's moved in or the next customer gets the unit
       },
     )
 
+    expect statuses == (200, 404) or statuses == (409, 201)
+  })
+}
+
+// ## Changing a date
+
+fn moving(customer: TestClient) -> Call {
+  customer.new_request("PUT", "/hold/until", hold_scenes.date_in(48h))
+}
+
+// Holds A, and moves its date just before it expires, over a slow database. The rival's request is
+// sent at the old date, and so finds the hold expired unless the move has been saved.
+fn move_at_last_moment(rival: Call) -> (Int, Int) {
+  until = Clock.now() + 10s
+  cy = hold_scenes.customer_of(Ask { ..Ask(unit_a), until }.send())
+  wait(until - Clock.now() - 20ms * each(0..15))
+  set_peer("sql", :slow(10ms))
+  tasks.all(
+    () => moving(cy).send().status(),
+    () => {
+      wait(until - Clock.now())
+      rival.send().status()
+    },
+  )
+}
+
+test "as a hold expires, either its date is moved or its address makes another fifth hold" {
+  set_time_limit(120s)
+  with_two_units(ann => {
+    hold_scenes.add_units_up_to(ann, 6)
+    for id in 2..=5 { _ = hold(id) }
+    statuses = move_at_last_moment(holding(6))
+    expect statuses == (200, 429) or statuses == (409, 201)
+    expect ann.get("/facilities/1/holds").int_at("items.size") == 5
+  })
+}
+
+test "as a hold expires, either its date is moved or the next customer gets the unit" {
+  set_time_limit(120s)
+  with_two_units(_ => {
+    statuses = move_at_last_moment(holding(unit_a, "192.0.2.2"))
     expect statuses == (200, 404) or statuses == (409, 201)
   })
 }

@@ -45,10 +45,7 @@ test "a hold's token has the customer's routes, and no other token does" {
 
 test "cancelling one of an address's five holds makes room for another" {
   with_two_units(ann => {
-    for id in 3..=6 {
-      _ = scenes.add_unit(ann, 1, NewUnit { label: "{id}", monthly_cents: 6_500 })
-    }
-
+    hold_scenes.add_units_up_to(ann, 6)
     customers = List.filled_by(5, at => hold(at + 1))
     expect refusal(Ask(6).send()) == "429 too_many_holds"
     expect customers[0].post("/hold/cancel", "").status() == 200

@@ -24,6 +24,13 @@ pub fn with_two_units(scene: fn(TestClient)) {
   })
 }
 
+// Adds units like A after B, so that Ann's have the ids from 1 to `last`.
+pub fn add_units_up_to(ann: TestClient, last: Int) {
+  for id in 3..=last {
+    _ = scenes.add_unit(ann, 1, NewUnit { label: "{id}", monthly_cents: 6_500 })
+  }
+}
+
 pub fn crates(quantity: Quantity) -> List<Item> {
   [item(size(30, 30, 48), quantity, upright: true)]
 }

@@ -114,9 +114,9 @@ fn add_hold(_: Anyone<Searches>, edit tx: Tx, tried: TriedHold) -> http.Response
   TriedHold { asked, address, .. } = tried
   unit = asked.available_unit(edit tx, address)
   plan = up_to_date(tried.plan, unit)
-  on_unit = access.holds_on(unit.id)
-  _ = holds.expire_lapsed(edit tx, on_unit)
+  _ = holds.expire_lapsed(edit tx, access.rival_holds(unit.id, address))
 
+  on_unit = access.holds_on(unit.id)
   token = auth.new_token()
   id = error.found(tx.execute_one<Int>("""
     insert into {on_unit} (facility_id, unit_id, token_hash, address, status,

@@ -4,7 +4,7 @@ import ./hold_scenes {
   Ask, crates, hold, layout, list_of, offered, refusal, unit_a, unit_b, visitor, with_two_units,
 }
 import ./samples { item, size }
-import ./scenes { NewUnit }
+import ./scenes
 
 with scenarios
 with Keys, keys.KeyChecks = scenes.test_keys()
@@ -92,10 +92,7 @@ test "an address has five live holds, even across a restart" {
   )
 
   with_two_units(ann => {
-    for id in 3..=7 {
-      _ = scenes.add_unit(ann, 1, NewUnit { label: "{id}", monthly_cents: 6_500 })
-    }
-
+    hold_scenes.add_units_up_to(ann, 7)
     for id in 1..=5 {
       expect Ask { ..Ask(id), until: Clock.now() + 1m * id }.send(visitor(first)).status() == 201
     }

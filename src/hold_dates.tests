@@ -1,9 +1,9 @@
 // A customer changes the date on which their hold ends.
 import keys
-import server/scenarios { Reply, TestClient, kill, start, wait }
+import server/scenarios { Reply, TestClient, kill, move_clock, start, wait }
 import ./hold_scenes {
-  Ask, crates, customer_of, date_in, hold, list_of, offered, refusal, unit_a, unit_b, visitor,
-  with_two_units,
+  Ask, crates, customer_of, date_in, hold, layout, list_of, offered, refusal, unit_a, unit_b,
+  visitor, with_two_units,
 }
 import ./scenes
 
@@ -79,7 +79,7 @@ test "a new date has to be in the next 14 days, and leaves the hold's price alon
     expect moved.status() == 200 and moved.int_at("monthly_cents") == 6_500
 
     // The 14 days are counted from each change.
-    scenarios.move_clock(24h * 12)
+    move_clock(24h * 12)
     expect move(cy, 24h * 14).status() == 200
   })
 }
@@ -100,7 +100,7 @@ test "a hold that was cancelled or moved in has no date to change" {
       }
 
       expect ann.patch("/units/2", `{"vacant":true}`).status() == 200
-      scenarios.move_clock(25h)
+      move_clock(25h)
     }
   })
 }
@@ -128,10 +128,10 @@ test "a hold can't be kept on once its address has made a fifth in its place" {
     hold_scenes.add_units_up_to(ann, 6)
     cy = customer_of(Ask { ..Ask(unit_a), until: Clock.now() + 1h }.send())
     for id in 2..=5 { _ = hold(id) }
-    scenarios.move_clock(2h)
+    move_clock(2h)
     _ = hold(6)
-    scenarios.move_clock(-2h)
-    expect refusal(move(cy, 48h)) == "409 hold_ended"
+    move_clock(-2h)
+    expect refusal(move(cy, 48h)) == "429 too_many_holds"
     expect ann.get("/facilities/1/holds").int_at("items.size") == 5
   })
 }
@@ -144,5 +144,154 @@ test "a late retry doesn't bring back an older date" {
     newer = move(cy, 48h)
     expect retrying.put("/hold/until", older).body == first.body
     expect cy.get("/hold").body == newer.body
+  })
+}
+
+// ## An expired hold
+
+// Holds the unit, and lets the hold expire an hour ago.
+fn expired_hold(unit_id: Int) -> TestClient {
+  customer = hold(unit_id)
+  move_clock(25h)
+  customer
+}
+
+test "a hold that has just expired comes back as it was, and can be moved in" {
+  with_two_units(ann => {
+    made = Ask(unit_a).send()
+    cy = customer_of(made)
+    move_clock(25h)
+
+    // This records that the hold has expired, which nothing has done yet.
+    if each(false, true) { expect ann.patch("/units/1", `{"way":[1]}`).status() == 200 }
+    expect refusal(cy.put("/hold/items", list_of(crates(5)))) == "409 hold_ended"
+
+    moved = move(cy, 24h)
+    expect moved.status() == 200 and moved.body == with_new_date(made, moved)
+    expect layout(moved).map(piece => (piece.x, piece.y, piece.z))
+      == [(0, 0, 0), (30, 0, 0), (0, 0, 48), (30, 0, 48), (0, 30, 0)]
+    expect offered() == ["B"] and ann.get("/units/1").int_at("hold_id") == made.int_at("id")
+    expect refusal(ann.patch("/units/1", `{"size":{"width":59}}`)) == "409 unit_held"
+    expect ann.post("/holds/1/move_in", "").status() == 200
+    expect cy.get("/hold").text_at("status") == "moved_in"
+  })
+}
+
+test "a hold only comes back for 24 hours" {
+  (inside, outside) = each((1m, 1m), (1s, 0s))
+  with_two_units(_ => {
+    expiry = Clock.now() + 1h
+    cy = customer_of(Ask { ..Ask(unit_a), until: expiry + inside }.send())
+    di = customer_of(Ask { ..Ask(unit_b), until: expiry - outside }.send())
+    move_clock(expiry + 24h - Clock.now())
+
+    before = di.get("/hold")
+    expect refusal(move(di, 24h)) == "409 hold_ended"
+    expect move(cy, 24h).status() == 200
+    expect before.text_at("status") == "expired" and di.get("/hold").body == before.body
+  })
+}
+
+test "a hold doesn't come back while the address that made it has five others" {
+  with_two_units(ann => {
+    hold_scenes.add_units_up_to(ann, 6)
+    made = Ask(unit_a).send()
+    move_clock(25h)
+    others = List.filled_by(5, at => hold(at + 2))
+
+    cy = customer_of(made)
+    away = visitor("192.0.2.2").with_header("authorization", "Bearer {made.text_at("token")}")
+    for client in [cy, away] { expect refusal(move(client, 24h)) == "429 too_many_holds" }
+    expect move(cy, -1m).status() == 400 and cy.get("/hold").text_at("status") == "expired"
+    expect move(others[0], 48h).status() == 200
+
+    expect others[1].post("/hold/cancel", "").status() == 200
+    expect move(away, 24h).status() == 200
+    expect refusal(Ask(3).send()) == "429 too_many_holds"
+    expect refusal(move(others[1], 24h)) == "409 hold_ended"
+  })
+}
+
+test "too_many_holds comes before any refusal about the unit" {
+  with_two_units(ann => {
+    hold_scenes.add_units_up_to(ann, 5)
+    cy = expired_hold(unit_a)
+    for id in 1..=5 { _ = hold(id) }
+    expect refusal(move(cy, 24h)) == "429 too_many_holds"
+  })
+}
+
+test "a hold doesn't come back while its unit is held or let, and isn't told which" {
+  with_two_units(ann => {
+    cy = expired_hold(unit_a)
+    di = hold(unit_a)
+    before = (cy.get("/hold").body, di.get("/hold").body)
+    while_held = move(cy, 24h)
+    expect refusal(while_held) == "409 unit_taken"
+    expect (cy.get("/hold").body, di.get("/hold").body) == before
+
+    // Nor is it told that a unit that's let has been remeasured.
+    expect ann.post("/holds/2/move_in", "").status() == 200
+    expect ann.patch("/units/1", `{"size":{"width":59}}`).status() == 200
+    expect move(cy, 24h).body == while_held.body and cy.get("/hold").body == before.0
+
+    expect ann.patch("/units/1", `{"size":{"width":60},"vacant":true}`).status() == 200
+    expect move(cy, 24h).status() == 200 and di.get("/hold").text_at("status") == "moved_in"
+  })
+}
+
+test "of two expired holds on a unit, only the first to ask comes back" {
+  with_two_units(ann => {
+    cy = expired_hold(unit_a)
+    di = customer_of(Ask { ..Ask(unit_a), until: Clock.now() + 1h }.send(visitor("192.0.2.2")))
+    move_clock(2h)
+
+    (first, second) = if each(false, true) { (di, cy) } else { (cy, di) }
+    moved = move(first, 24h)
+    expect refusal(move(second, 24h)) == "409 unit_taken"
+    expect ann.get("/units/1").int_at("hold_id") == moved.int_at("id")
+    expect second.get("/hold").text_at("status") == "expired"
+  })
+}
+
+test "a hold doesn't come back unless its things still get in and its own layout is still right" {
+  (method, path, body) = each(
+    ("PATCH", "/units/1", `{"size":{"width":59}}`),  // Another layout would fit this.
+    ("PATCH", "/units/1", `{"size":{"depth":59}}`),
+    ("PATCH", "/units/1", `{"size":{"height":95}}`),
+    ("PATCH", "/units/1", `{"door":{"height":47}}`),
+    ("PATCH", "/units/1", `{"way":[1,2]}`),
+    ("PUT", "/openings/1", `{"kind":"door","name":"Hatch","width":29,"height":80}`),
+  )
+
+  with_two_units(ann => {
+    _ = scenes.add_opening(ann, 1, `{"kind":"door","name":"Hatch","width":29,"height":80}`)
+    cy = expired_hold(unit_a)
+    before = cy.get("/hold").body
+    expect ann.new_request(method, path, body).send().status() == 200
+    expect refusal(move(cy, 24h)) == "409 unit_changed"
+    expect cy.get("/hold").body == before and not ann.get("/units/1").contains("hold_id")
+  })
+}
+
+test "a hold comes back to a changed unit that still takes it, with its own price and layout" {
+  with_two_units(ann => {
+    cy = expired_hold(unit_a)
+    before = cy.get("/hold")
+    patch = `{"size":{"width":90,"depth":60},"monthly_cents":7000}`
+    expect ann.patch("/units/1", patch).status() == 200
+
+    moved = move(cy, 24h)
+    expect moved.int_at("unit.size.width") == 90 and moved.int_at("unit.monthly_cents") == 7_000
+    for kept in ["monthly_cents", "items", "layout"] {
+      expect moved.json_at(kept) == before.json_at(kept)
+    }
+  })
+}
+
+test "an expired hold goes with its unit" {
+  with_two_units(ann => {
+    cy = expired_hold(unit_a)
+    expect ann.delete("/units/1").status() == 204 and move(cy, 24h).status() == 401
   })
 }

@@ -143,7 +143,7 @@ test "as a hold expires, either its date is moved or its address makes another f
     hold_scenes.add_units_up_to(ann, 6)
     for id in 2..=5 { _ = hold(id) }
     statuses = move_at_last_moment(holding(6))
-    expect statuses == (200, 429) or statuses == (409, 201)
+    expect statuses == (200, 429) or statuses == (429, 201)
     expect ann.get("/facilities/1/holds").int_at("items.size") == 5
   })
 }

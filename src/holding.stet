@@ -2,13 +2,14 @@
 // in their turn, as a search would. The transaction that saves it then checks everything again.
 import error
 import json { Json }
+import sql { Row }
 import server/auth
 import server/db { Tx }
 import server/http { Anyone }
 import server/row
 import server/verbs { Verbs }
-import ./access { Holder }
-import ./holds
+import ./access { Holder, Holds }
+import ./holds { Contents }
 import ./items { Item }
 import ./names { Name }
 import ./plans { Plan }
@@ -33,12 +34,19 @@ pub fn add_routes(edit router: http.Router<Text>) {
 
 const holds_per_address = 5
 const max_days = 14
+const grace_hours = 24
 
 fn check_until(edit tx: Tx, until: Moment) {
   now = row.required(tx.one<Moment>("select now()"))
   if not (now < until <= now + 24h * max_days) {
     refusal = error.bad_request("must be in the future, and at most {max_days} days ahead")
     fail error.with_field(refusal, "until")
+  }
+}
+
+fn check_room_for_hold(edit tx: Tx, address: Str) {
+  if access.count_live_holds(edit tx, address) >= holds_per_address {
+    fail error.new(429, "your address has {holds_per_address} holds", code: "too_many_holds")
   }
 }
 
@@ -82,10 +90,7 @@ data NewHold is Json {
 // Fails with the first refusal that applies, short of packing the unit.
 fn NewHold.available_unit(self, edit tx: Tx, address: Str) -> Vacancy {
   check_until(edit tx, @until)
-  if access.count_live_holds(edit tx, address) >= holds_per_address {
-    fail error.new(429, "your address has {holds_per_address} holds", code: "too_many_holds")
-  }
-
+  check_room_for_hold(edit tx, address)
   unit = error.found(vacancies.by_id(edit tx, @unit_id))
   if unit.monthly_cents != @monthly_cents {
     fail error.conflict("the unit's price has changed", code: "price_changed")
@@ -164,7 +169,32 @@ data NewDate is Json { until: Moment }
 fn change_date(holder: Holder, edit tx: Tx, new: NewDate) -> holds.Hold {
   check_until(edit tx, new.until)
   own = access.own_hold(holder)
-  _ = holds.held_unit(edit tx, own.read_only())
-  tx.must_change("update {own} set until = {new.until}")
+  is_live = tx.one<Int>("select id from {own.where(access.is_live())}") is not none
+  if not is_live { check_can_come_back(edit tx, own) }
+  tx.must_change("update {own} set status = 'held', until = {new.until}")
   holds.show(edit tx, own.read_only())
+}
+
+data Expired is Row { unit_id: Int, address: Text, contents: Contents }
+
+// Fails with the first refusal that applies to a hold that isn't live. Nothing has protected its
+// unit since it expired, so that may have been held, let or remeasured.
+fn check_can_come_back(edit tx: Tx, own: sql.Writable<Holds, sql.Everyone>) {
+  Expired { unit_id, address, contents } = tx.one<Expired>("""
+    select unit_id, address, items, layout from {own}
+    where status in ('held', 'expired') and until > now() - interval '1 hour' * {grace_hours}
+    """)
+    else fail holds.ended()
+
+  _ = holds.expire_lapsed(edit tx, access.rival_holds(unit_id, address))
+  check_room_for_hold(edit tx, address)
+
+  // As in a search, a unit that's held can't be told from one that's let.
+  unit = vacancies.by_id(edit tx, unit_id)
+    else fail error.conflict("the unit is no longer free", code: "unit_taken")
+
+  measurements = unit.candidate().measurements
+  if not trials.still_takes(measurements, contents.items.value, contents.layout.value) {
+    fail error.conflict("the unit no longer takes your list and layout", code: "unit_changed")
+  }
 }

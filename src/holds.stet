@@ -106,9 +106,10 @@ pub fn show(edit tx: Tx, one: sql.Rows<Holds>) -> Hold {
 // Fails unless the hold is live.
 pub fn held_unit(edit tx: Tx, one: sql.Rows<Holds>) -> Vacancy {
   unit_id = error.found(tx.one<Int>("select unit_id from {one}"))
-  vacancies.held_by(edit tx, one).get(unit_id)
-    else fail error.conflict("the hold has ended", code: "hold_ended")
+  vacancies.held_by(edit tx, one).get(unit_id) else fail ended()
 }
+
+pub fn ended() -> error.Error { error.conflict("the hold has ended", code: "hold_ended") }
 
 pub fn end<W: sql.Ownership>(edit tx: Tx, one: sql.Writable<Holds, W>, status: Status) -> Hold {
   _ = held_unit(edit tx, one.read_only())

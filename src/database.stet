@@ -116,5 +116,18 @@ pub Migrations is db.Schema {
       "vacant or not exists (select 1 from hold where unit_id = unit.id and status = 'held')",
     ),
     db_rules.on_delete("held_unit_stays", "hold", "old.status <> 'held'"),
+    db_rules.on_update(
+      "ended_hold_stays_ended",
+      "hold",
+      "old.status in ('held', 'expired') or new.status = old.status",
+    ).ignorable(),
+    db_rules.on_update(
+      "new_date_keeps_the_rest",
+      "hold",
+      """
+        new.until = old.until or (new.monthly_cents = old.monthly_cents
+          and new.items = old.items and new.layout = old.layout)
+        """,
+    ).ignorable(),
   ]
 }

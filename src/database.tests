@@ -5,6 +5,7 @@ import sql
 import server/db
 import server/scenarios
 import server/test_db
+import ./hold_scenes
 import ./main
 import ./scenes
 
@@ -112,4 +113,43 @@ test "the database doesn't let a held unit be held again, let or deleted" {
     expect not is_saved(add_hold("c"))
     expect is_saved("delete from unit")
   })
+}
+
+test "the database doesn't let a hold that was cancelled or moved in come back" {
+  ending = each("cancelled", "moved_in")
+  scenes.with_rows([two_facilities, add_hold("a")], () => {
+    expect is_saved("update hold set status = 'expired'")
+    expect is_saved("update hold set status = 'held'")
+    expect is_saved("update hold set status = {ending}")
+    expect not is_saved("update hold set status = 'held'")
+    expect not is_saved("update hold set status = 'expired'")
+  })
+}
+
+test "the database doesn't let a new date change a hold's price, list or layout" {
+  scenes.with_rows([two_facilities, add_hold("a")], () => {
+    later: Sql = "update hold set until = until + interval '1 day'"
+    expect not is_saved("{later}, monthly_cents = 1")
+    expect not is_saved("{later}, items = '[1]'")
+    expect not is_saved("{later}, layout = '[1]'")
+    expect is_saved(later)
+    expect is_saved("update hold set items = '[1]', layout = '[1]'")
+  })
+}
+
+test "a hold that expired before dates could be changed can come back" {
+  token = "x".repeat(43)
+  expired: Sql = """
+    update hold set status = 'expired', until = now(), token_hash = sha256({token.bytes})
+    """
+
+  test_db.run(
+    main.main,
+    Migrations.steps[..10],
+    inserts: [two_facilities, add_hold("a"), expired],
+    () => {
+      moved = scenes.with_token("cy", token).put("/hold/until", hold_scenes.date_in(24h))
+      expect moved.text_at("status") == "held"
+    },
+  )
 }

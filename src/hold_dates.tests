@@ -2,8 +2,8 @@
 import keys
 import server/scenarios { Reply, TestClient, kill, move_clock, start, wait }
 import ./hold_scenes {
-  Ask, crates, customer_of, date_in, hold, layout, list_of, offered, refusal, unit_a, unit_b,
-  visitor, with_two_units,
+  Ask, crates, customer_of, date_in, expired_hold, hold, layout, list_of, offered, refusal, unit_a,
+  unit_b, visitor, with_two_units,
 }
 import ./scenes
 
@@ -148,13 +148,6 @@ test "a late retry doesn't bring back an older date" {
 }
 
 // ## An expired hold
-
-// Holds the unit, and lets the hold expire an hour ago.
-fn expired_hold(unit_id: Int) -> TestClient {
-  customer = hold(unit_id)
-  move_clock(25h)
-  customer
-}
 
 test "a hold that has just expired comes back as it was, and can be moved in" {
   with_two_units(ann => {

@@ -2,8 +2,10 @@
 import json
 import keys
 import tasks
-import server/scenarios { Call, TestClient, set_peer, wait }
-import ./hold_scenes { Ask, crates, hold, layout, list_of, unit_a, unit_b, visitor, with_two_units }
+import server/scenarios { Call, TestClient, move_clock, set_peer, wait }
+import ./hold_scenes {
+  Ask, crates, expired_hold, hold, layout, list_of, unit_a, unit_b, visitor, with_two_units,
+}
 import ./scenes
 
 with scenarios
@@ -153,5 +155,70 @@ test "as a hold expires, either its date is moved or the next customer gets the 
   with_two_units(_ => {
     statuses = move_at_last_moment(holding(unit_a, "192.0.2.2"))
     expect statuses == (200, 404) or statuses == (409, 201)
+  })
+}
+
+test "an expired hold either comes back, or else its unit is shrunk, let, deleted or cut off" {
+  set_time_limit(120s)
+  (method, path, body, changed) = each(
+    ("PATCH", "/units/1", `{"size":{"width":59}}`, 200),
+    ("PATCH", "/units/1", `{"vacant":false}`, 200),
+    ("DELETE", "/units/1", "", 204),
+    ("PUT", "/openings/1", `{"kind":"door","name":"Hatch","width":29,"height":80}`, 200),
+  )
+
+  with_two_units(ann => {
+    cy = expired_hold(unit_a)
+
+    // Once it's recorded as expired, the manager's change doesn't write the hold's row.
+    expect ann.patch("/units/1", `{"label":"A1"}`).status() == 200
+    statuses = overlap(moving(cy), ann.new_request(method, path, body))
+    expect statuses == (200, 409) or statuses == (409, changed)
+  })
+}
+
+test "a hold that's cancelled or moved in while its date is being changed stays ended" {
+  set_time_limit(120s)
+  (ending, status) = each(("cancel", "cancelled"), ("move_in", "moved_in"))
+  with_two_units(ann => {
+    cy = hold(unit_a)
+    statuses = overlap(moving(cy), ann.new_request("POST", "/holds/1/{ending}", ""))
+    expect statuses == (200, 200) or statuses == (409, 200)
+    expect cy.get("/hold").text_at("status") == status
+  })
+}
+
+test "a new date and a new list that are sent at once are both kept" {
+  set_time_limit(120s)
+  with_two_units(_ => {
+    cy = hold(unit_a)
+    before = cy.get("/hold").text_at("until")
+    expect race([moving(cy), cy.new_request("PUT", "/hold/items", list_of(crates(16)))])
+      == [200, 200]
+    after = cy.get("/hold")
+    expect after.text_at("until") != before and layout(after).size == 16
+  })
+}
+
+test "of two expired holds and a new customer who ask for a unit at once, one gets it" {
+  set_time_limit(120s)
+  with_two_units(ann => {
+    cy = expired_hold(unit_a)
+    di = hold_scenes.customer_of(Ask { ..Ask(unit_a), until: Clock.now() + 1h }.send())
+    move_clock(2h)
+    statuses = race([moving(cy), moving(di), holding(unit_a, "192.0.2.2")])
+    expect statuses is [200, 409, 404] | [409, 200, 404] | [409, 409, 201]
+    expect ann.get("/facilities/1/holds").int_at("items.size") == 1
+  })
+}
+
+test "an address with three live holds that brings back four at once gets two" {
+  set_time_limit(120s)
+  with_two_units(ann => {
+    hold_scenes.add_units_up_to(ann, 7)
+    expired = List.filled_by(4, at => hold(at + 1))
+    move_clock(25h)
+    for id in 5..=7 { _ = hold(id) }
+    expect race(expired.map(moving)).sorted() == [200, 200, 429, 429]
   })
 }

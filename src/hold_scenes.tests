@@ -1,7 +1,7 @@
 // The scene in which most tests of holds begin. Ann's facility has units A and B, behind an
 // elevator.
 import json { Json }
-import server/scenarios { Reply, TestClient, anonymous }
+import server/scenarios { Reply, TestClient, anonymous, move_clock }
 import server/test_db
 import ./database
 import ./items { Dimensions, Item, Quantity }
@@ -66,6 +66,13 @@ pub fn customer_of(made: Reply) -> TestClient {
 
 // Returns the hold's customer.
 pub fn hold(unit_id: Int) -> TestClient { customer_of(Ask(unit_id).send()) }
+
+// Holds the unit, and lets the hold expire an hour ago.
+pub fn expired_hold(unit_id: Int) -> TestClient {
+  customer = hold(unit_id)
+  move_clock(25h)
+  customer
+}
 
 pub fn list_of(belongings: [Item]) -> Text { json.object().put("items", belongings).finish() }
 

@@ -62,11 +62,30 @@ def ask_at_once(units):
     return statuses
 
 
+def expire_every_hold():
+    sql("update hold set until = now() where status = 'held'")
+
+
+def come_back_at_once():
+    def move(token):
+        return send("PUT", "/hold/until", {"until": TOMORROW}, token=token)[0]
+
+    tokens = []
+    for customer in range(2, 2 + CROWD):
+        tokens.append(post("/holds", hold(99, [BOX]), customer)["token"])
+        expire_every_hold()
+
+    with ThreadPoolExecutor(CROWD) as pool:
+        statuses = sorted(pool.map(move, tokens))
+    assert statuses == [200] + [409] * (CROWD - 1), statuses
+
+
 def serve_a_crowd():
     for_one = ask_at_once([100] * CROWD)
     assert for_one == [200] + [404] * (CROWD - 1), for_one
     for_one_each = ask_at_once(range(101, 101 + CROWD))
     assert for_one_each == [200] * CROWD, for_one_each
+    come_back_at_once()
     sql("update hold set status = 'cancelled'")
 
 
@@ -77,6 +96,10 @@ def use_the_largest_hold():
     assert timed(200, "PUT", "/hold/items", {"items": LARGEST_LIST}, token=token) == made
     assert timed(200, "GET", "/hold", token=token) == made
     assert timed(200, "GET", f"/holds/{made['id']}") == made
+
+    assert timed(200, "PUT", "/hold/until", {"until": TOMORROW}, token=token) == made
+    expire_every_hold()
+    assert timed(200, "PUT", "/hold/until", {"until": TOMORROW}, token=token) == made
 
     too_small = {"size": size(1800, 1700, 25)}
     timed(200, "PATCH", "/units/1", {"size": size(2500, 2500, 25)})
@@ -102,6 +125,8 @@ def hold_every_unit():
     refused = timed(409, "PUT", "/openings/1", door(15))
     assert refused["hold_ids"] == list(range(first, first + UNITS))
     assert timed(200, "POST", f"/holds/{first}/move_in")["status"] == "moved_in"
+    expire_every_hold()
+    timed(200, "PUT", "/openings/1", door(15))
 
 
 def main():

@@ -88,7 +88,8 @@ test "each route keeps managers apart" {
   ])
 }
 
-// A search takes about a minute however few requests it's given, so these try fewer than 128 seeds.
+// Each seed is slow however few requests it's given, so slow/more_seeds.py runs the rest of the
+// managers' 128.
 type SomeSeeds = u8 where it < 32
 type FewSeeds = u8 where it < 8
 

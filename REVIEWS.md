@@ -1,5 +1,45 @@
 # Reviews
 
+## 2027-01-08, at 85f6663
+
+This second review looked where the one below didn't, at the same code. It found three more bugs, none of which loses data or breaks one of the 14 rules in NOTES.md. The two bugs below haven't been fixed, and weren't tried again. Sizes are width × depth × height, and a unit's door is 48 × 84 unless another is given.
+
+### Bugs, worst first
+
+**1. Like boxes on two lines of a list lose a unit that holds them in a plain grid.**
+- Input: one 60 × 120 × 96 unit at 6500 cents, and one 120 × 120 × 96 at 12000. Search for 12 of "kitchen box" and 12 of "bedroom box". All are 24 × 24 × 40, bear weight, and aren't upright.
+- Right answer: the 6500 unit fits. README.md says that "like pieces have to fit wherever a plain grid of them would". They go in end first, two across, three deep and four high, with no turning. That's the layout that the program gives for the same 24 boxes on one line.
+- What it did: it offered only the 12000 unit, and said that the cheaper one has `no_room` for 4 bedroom boxes. Even 11 and 10 boxes are refused. `POST /holds` got `does_not_fit`, and so did `PUT /hold/items` on a hold that already had the 24 on one line. Of 2,697 drawn full grids of sturdy pieces that aren't upright, every one fitted on one line, and 555 didn't on two. Upright and fragile pieces fitted both ways.
+
+**2. One customer can keep a manager from correcting a door that has thousands of large holds behind it.** It takes a facility at the limits.
+- Input: 5,000 units behind one door, each with a live hold for 200 items of 2 × 2 × 2, with `quantity` 5 and a name of "a" and 99 of U+2028. One hold was made by `POST /holds`, and the rest were copied by SQL, as in test/holds.py. That one's customer sends `PUT /hold/until` once a second, while the manager widens the door by `PUT /openings/:id`.
+- Right answer: 200, since a wider door breaks no hold and everything is within the limits. With no other caller it's 200 in 2.6 s.
+- What it did: 3 tries of 3 got 503, each after 10 to 13 s, while every date change got 200. Another manager's write waited up to 1.2 s meanwhile. With test/holds.py's largest list, which README.md says takes about 2 s, 2 tries of 8 got 503, and the others took 5 to 10 s. With 3,000 of those holds, or 5,000 with short names, every try got 200.
+
+**3. A retry can be told that its hold was already asked for, when none was made.** It's rare, and may be the server library's doing.
+- Input: send `POST /holds` with an `Idempotency-Key`, through a proxy that drops connections to Postgres, and repeat it from the same address after each 503. Dropping the connection at 1 in 100 packets (1 in 20 of the replies to a commit) showed it for 26 of 1,597 holds. So did just two drops, at the request's 7th reply from Postgres and then 14 replies later. No single drop did, nor an outage of up to 15 s.
+- Right answer: 201 once the database is back. The unit is free, and README.md says that the same key is the safe way to retry.
+- What it did: 409 `unsure`, "this request was already made with this key, though perhaps by someone else. Check what was done before you send it with a new key". No hold existed, and with no token the customer has none to check. It said the same over two minutes later, with the database healthy. The request got 201 without the key.
+
+### For the owner to decide
+README.md or NOTES.md names each of these gaps. Each was tried, and could hurt someone.
+
+1. **Taking something off a list can lose the unit.** Two tables (60 × 36 × 30), an upright washer (27 × 28 × 40) and an upright, fragile fridge (32 × 30 × 68) can hold a 60 × 60 × 96 unit. Without the fridge, `PUT /hold/items` gets `does_not_fit`, and a search says `no_room` for the washer. Nothing stood on the fridge, so the hold's own layout would still do. Of 3,895 drawn households, 41 lost their smallest unit when some one line was removed. Should a shorter list be able to keep its layout?
+2. **A stranger can store about 10 GB a day, for good, in ended holds.** One address held and cancelled one unit 120 times in two minutes, within its limit, each time for 200 items with long random names. The table grew by 13.7 MB. The manager's list shows none of them, and only deleting the unit removes them. Mending bug 1 of the review below wouldn't stop this. Must an ended hold keep its list and layout as long as its name and contact?
+3. **One manager can turn off a city's search for all the others.** After a second manager had 5,000 vacant units in "tulsa", each a 12-inch cube at $1,000,000, a search of Tulsa got 422, "choose a city or a facility". A large city could get there honestly. Customers then have to search each facility in turn. Is that acceptable?
+4. **The five holds for each address stop honest customers, but not a rival.** The sixth customer in one IPv6 /48, which a carrier or a campus may share, got `too_many_holds`. But 40 IPv4 addresses held all 200 units of a facility for 14 days in about a second, each for one 1-inch cube and with "x" as the contact. A search then found nothing, and the manager can only cancel them one at a time. Should a hold need a confirmed contact?
+
+### What else was tried, with no fault found
+All of it ran against `stet build`'s program on Postgres 15.
+- README.md's other promises about packing, at real sizes: 10,360 full grids on one line, and 7,991 pairs of a fragile piece on a sturdy one. Also, after each of 4,032 `no_room` misses, removing the pieces that it named made the list fit.
+- 400 units added, held, changed, and then cancelled or moved in, with retries, while connections to Postgres were being dropped. Nothing was done twice or by half. Six tries got 500 in place of 503, and succeeded when repeated. 28 holds lost their token with their 201, as NOTES.md allows.
+- Retrying a hold or a new list after the client hung up, or the server was stopped or killed in the middle of it.
+- Upgrading from the builds before holds and before date changes, running the latter beside this one, and going back to it. The build before holds refuses to start, as README.md says.
+- Restoring a `pg_dump`, after which holds, tokens and the rule against letting a held unit still worked, under another time zone and date style.
+- One address flooding `GET /hold` or `PUT /hold/until`, from up to 400 connections and with up to 59 tokens, or abandoning long searches. During the floods, other callers' requests all succeeded within 0.4 s. They did so too beside 16 of the slowest searches, 9 of which were stopped at 2 minutes.
+- Sixteen managers adding units at once, 5,000 units and 4,000 holds added through the routes, and a new facility with 3,000 holds in a database whose statistics didn't know of it. The slowest search there took 1.1 s.
+- Cities in other scripts and cases, names that JSON has to escape, tokens on public routes, wrong tokens from a shared address, and one key used for two units.
+
 ## 2027-01-08, at ff1ddbb
 
 Two bugs were found. No reply broke any of the 14 rules in NOTES.md.

@@ -35,6 +35,11 @@ pub fn crates(quantity: Quantity) -> List<Item> {
   [item(size(30, 30, 48), quantity, upright: true)]
 }
 
+// The list whose hold takes the most room to show.
+pub fn large_list() -> List<Item> {
+  List.filled(200, Item { ..item(size(2, 2, 2), 5), name: "📦".repeat(100) })
+}
+
 pub data Ask is Json {
   unit_id: Int,
   items: List<Item>,
@@ -62,6 +67,10 @@ pub fn Ask.send(self, client: TestClient = visitor()) -> Reply {
 
 pub fn customer_of(made: Reply) -> TestClient {
   visitor().with_header("authorization", "Bearer {made.text_at("token")}")
+}
+
+pub fn with_key(client: TestClient, key: Str) -> TestClient {
+  client.with_header("idempotency-key", key)
 }
 
 // Returns the hold's customer.

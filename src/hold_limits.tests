@@ -1,5 +1,9 @@
 // How much one address can make the database keep.
+import json
 import keys
+import random
+import tasks
+import server/db
 import server/scenarios { kill, move_clock, start, wait }
 import server/test_db
 import ./hold_scenes {
@@ -90,4 +94,98 @@ test "an address makes 100 holds in 24 hours, even across a restart" {
     expect Ask(unit_b).send().status() == 201
     expect refusal(Ask(99).send()) == "429 too_many_holds"
   })
+}
+
+// ## The same limits, whatever is sent
+
+test "no write to a hold keeps over 2 KB for its key, and its repeat changes nothing" {
+  set_time_limit(120s)
+  (is_managers, method, path, body) = each(
+    (false, "PUT", "/hold/until", "date"),
+    (false, "PUT", "/hold/items", "list"),
+    (false, "POST", "/hold/cancel", ""),
+    (true, "POST", "/holds/1/cancel", ""),
+    (true, "POST", "/holds/1/move_in", ""),
+  )
+
+  with_two_units(ann => {
+    empty = bytes_kept()
+    cy = customer_of(Ask { ..Ask(unit_a), items: large_list() }.send(with_key(visitor(), "hold")))
+    held = bytes_kept()
+    expect held - empty <= 2_000
+
+    call = with_key(if is_managers { ann } else { cy }, "k".repeat(200))
+      .new_request(method, path, match body {
+        "date" => date_in(48h)
+        "list" => list_of(large_list()[1..])
+        else => ""
+      })
+
+    first = call.send()
+    kept = bytes_kept()
+    expect first.status() == 200 and kept - held <= 2_000
+    expect call.send().body == first.body and bytes_kept() == kept
+  })
+}
+
+type FewSeeds = u8 where it < 3
+
+test "a hold is refused just when its address has made 100 in the last 24 hours" (seed: FewSeeds) {
+  set_time_limit(120s)
+  var rng = random.new(seed)
+  with_two_units(_ => {
+    var made = List<Moment>(), refusals = 0
+    for _ in 0..8 {
+      for _ in 0..25 + rng.below(25) {
+        now = Clock.now()
+        reply = Ask { ..Ask(unit_a), until: now + 10s }.send()
+        if made.count(at => now - at < 24h) >= 100 {
+          expect refusal(reply) == "429 too_many_holds"
+          refusals += 1
+          continue
+        }
+
+        // It counts once, whether it expires, is cancelled, or comes back first.
+        made.push(now)
+        cy = customer_of(reply)
+        if rng.below(4) == 0 {
+          move_clock(10s + 1s)
+          if rng.below(2) == 0 { continue }
+          expect cy.put("/hold/until", date_in(10s)).status() == 200
+        }
+
+        expect cy.post("/hold/cancel", "").status() == 200
+      }
+
+      wait(1m)  // for the limit on searches, which moving the clock doesn't refill
+      move_clock(1h * (1 + rng.below(9)))
+    }
+
+    expect refusals > 0 and made.size > 100
+  })
+}
+
+test "an address that has made 98 holds and asks for four at once gets two" {
+  set_time_limit(120s)
+  with_two_units(ann => {
+    hold_scenes.add_units_up_to(ann, 4)
+    expect hold(unit_a).post("/hold/cancel", "").status() == 200
+    copy_the_hold(97)
+    calls =
+      List.filled_by(4, at => visitor().new_request("POST", "/holds", json.encode(Ask(at + 1))))
+    statuses = simulate(only: [], () => tasks.map(calls, call => call.send().status()))
+    expect statuses.sorted() == [201, 201, 429, 429]
+  })
+}
+
+fn copy_the_hold(times: Int) {
+  with db.Pool = db.new_pool(), db.Db = test_db.of_scene() {
+    _ = db.execute(db.unchecked("""
+      insert into hold (facility_id, unit_id, token_hash, address, status,
+        monthly_cents, name, contact, until, items, layout)
+      select facility_id, unit_id, int8send(n), address, status,
+        monthly_cents, name, contact, until, items, layout
+      from hold, generate_series(1, {times}) n
+      """))
+  }
 }

@@ -39,17 +39,9 @@ pub data Summary is Json {
   until: time.Timestamp,
 }
 
-pub Summary is row_ids.Searchable {
-  skip unit
-  skip until
-}
-
+// This can be over half a megabyte. It has no line for `row_ids.Searchable`, so a route that would
+// keep one under an idempotency key doesn't compile.
 pub data Hold is Json { summary: Flat<Summary>, items: List<Item>, layout: List<PlacementView> }
-
-pub Hold is row_ids.Searchable {
-  skip items
-  skip layout
-}
 
 fn summaries(holds: sql.Rows<Holds>) -> sql.Rows<SummaryRow> {
   "select id, status, unit_id, monthly_cents, name, contact, until from {holds}"

@@ -1,8 +1,7 @@
 # Notes
 
 ## Open questions about the spec
-- What should a customer be told if their hold expired under 24 hours ago, but its unit has since been held, let or remeasured? The ticket would make the hold live again, which would break rule 10 or 11, so those rules win. For now it's 409 `unit_taken` or `unit_changed`, after the ticket's own refusals.
-- Should there be an end to how long a hold can be kept? For now a customer can keep moving its date, and so keep the unit at the old price. A manager can cancel a live hold, but not an expired one that may yet come back.
+None.
 
 ## Rules that must always hold
 1. If I'm offered a unit, each of my things goes through every door and elevator on the way to it.

@@ -140,9 +140,17 @@ test "a late retry doesn't bring back an older date" {
   with_two_units(_ => {
     cy = hold(unit_a)
     (retrying, older) = (cy.with_header("idempotency-key", "k"), date_in(1h))
-    first = retrying.put("/hold/until", older)
-    newer = move(cy, 48h)
-    expect retrying.put("/hold/until", older).body == first.body
+    expect retrying.put("/hold/until", older).status() == 200
+    newer = move(hold_scenes.with_key(cy, "l"), 72h)
+
+    // It's the same once the older date has passed.
+    for _ in 0..2 {
+      repeat = retrying.put("/hold/until", older)
+      expect repeat.status() == 200 and repeat.body == newer.body
+      move_clock(2h)
+    }
+
+    expect refusal(move(retrying, 48h)) == "409 key_reused"
     expect cy.get("/hold").body == newer.body
   })
 }

@@ -106,6 +106,23 @@ test "an expired hold can't touch the next one, which moves in, and both go with
   })
 }
 
+test "a hold's ending can be repeated with its key, until the unit is deleted" {
+  with_two_units(ann => {
+    (cy, di) = (hold_scenes.with_key(hold(unit_a), "k"), hold(unit_b))
+    for _ in 0..2 {
+      expect cy.post("/hold/cancel", "").text_at("status") == "cancelled"
+    }
+
+    moving_in = hold_scenes.with_key(ann, "k").new_request("POST", "/holds/2/move_in", "")
+    expect moving_in.send().status() == 200
+    expect ann.patch("/units/2", `{"vacant":true}`).status() == 200
+    expect moving_in.send().body == di.get("/hold").body and offered() == ["A", "B"]
+
+    expect ann.delete("/units/2").status() == 204
+    expect refusal(moving_in.send()) == "409 already_done"
+  })
+}
+
 test "another manager gets 404 for a hold, even the admin, and its customer can't move in" {
   with_two_units(ann => {
     cy = hold(unit_a)

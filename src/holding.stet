@@ -14,6 +14,7 @@ import ./items { Item }
 import ./names { Name }
 import ./plans { Plan }
 import ./refusals
+import ./retries
 import ./search { Belongings }
 import ./search_limits { Searches, SearchingHolder }
 import ./trials
@@ -25,11 +26,13 @@ pub fn add_routes(edit router: http.Router<Text>) {
     group.change_after("POST /holds", try_hold, add_hold)
     group.with(
       access.for_holders,
-      own => own.change_after("PUT /hold/items", try_list, replace_list),
+      own => retries.change_after(edit own, "PUT /hold/items", try_list, replace_list, find_listed),
     )
   })
 
-  router.with(access.for_holders, own => own.change("PUT /hold/until", change_date))
+  router.with(access.for_holders, own => {
+    retries.change(edit own, "PUT /hold/until", change_date, find_dated)
+  })
 }
 
 const holds_per_address = 5
@@ -140,12 +143,7 @@ fn add_hold(_: Anyone<Searches>, edit tx: Tx, tried: TriedHold) -> http.Response
 
 data NewList is Json { items: Belongings }
 
-fn try_list(
-  caller: SearchingHolder,
-  take _key: http.CallKey,
-  request: http.Request,
-  new: NewList,
-) -> Plan {
+fn try_list(caller: SearchingHolder, request: http.Request, new: NewList) -> Plan {
   own = access.own_hold(caller.holder).read_only()
   search_limits.in_turn(request, () => {
     plan_for(db.snapshot(tx => holds.held_unit(edit tx, own)), new.items)
@@ -162,6 +160,10 @@ fn replace_list(caller: SearchingHolder, edit tx: Tx, tried: Plan) -> holds.Hold
   holds.show(edit tx, own.read_only())
 }
 
+fn find_listed(caller: SearchingHolder, edit tx: Tx, _: http.Request, _: NewList) -> holds.Hold? {
+  holds.find(edit tx, access.own_hold(caller.holder).read_only())
+}
+
 // ## Changing its date
 
 data NewDate is Json { until: Moment }
@@ -173,6 +175,10 @@ fn change_date(holder: Holder, edit tx: Tx, new: NewDate) -> holds.Hold {
   if not is_live { check_can_come_back(edit tx, own) }
   tx.must_change("update {own} set status = 'held', until = {new.until}")
   holds.show(edit tx, own.read_only())
+}
+
+fn find_dated(holder: Holder, edit tx: Tx, _: NewDate) -> holds.Hold? {
+  holds.find(edit tx, access.own_hold(holder).read_only())
 }
 
 data Expired is Row { unit_id: Int, address: Text, contents: Contents }

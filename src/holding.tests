@@ -147,10 +147,16 @@ test "a late retry doesn't bring back an older list" {
   with_two_units(_ => {
     cy = hold(unit_a)
     retrying = cy.with_header("idempotency-key", "k")
-    first = retrying.put("/hold/items", list_of(crates(1)))
-    expect cy.put("/hold/items", list_of(crates(2))).status() == 200
-    expect retrying.put("/hold/items", list_of(crates(1))).body == first.body
-    expect layout(cy.get("/hold")).size == 2
+    expect layout(retrying.put("/hold/items", list_of(crates(2)))).size == 2
+    newer = hold_scenes.with_key(cy, "l").put("/hold/items", list_of(crates(3)))
+    repeat = retrying.put("/hold/items", list_of(crates(2)))
+    expect repeat.status() == 200 and repeat.body == newer.body
+    expect layout(cy.get("/hold")).size == 3
+    expect refusal(retrying.put("/hold/items", list_of(crates(1)))) == "409 key_reused"
+
+    // Nor is it refused as a new request would be.
+    cancelled = cy.post("/hold/cancel", "")
+    expect retrying.put("/hold/items", list_of(crates(2))).body == cancelled.body
   })
 }
 

@@ -40,7 +40,7 @@ pub data Summary is Json {
 }
 
 // This can be over half a megabyte. It has no line for `row_ids.Searchable`, so a route that would
-// keep one under an idempotency key doesn't compile.
+// keep one under an idempotency key doesn't compile. Add such a route through src/retries.stet.
 pub data Hold is Json { summary: Flat<Summary>, items: List<Item>, layout: List<PlacementView> }
 
 fn summaries(holds: sql.Rows<Holds>) -> sql.Rows<SummaryRow> {
@@ -82,10 +82,13 @@ pub fn expire_lapsed<W: sql.Ownership>(
 }
 
 // ## One hold
-// Each of these takes rows that have been narrowed to `one`, and fails with 404 if there's none.
+// Each of these takes rows that have been narrowed to `one`, and all but `find` fail with 404 if
+// there's none.
 
-pub fn show(edit tx: Tx, one: sql.Rows<Holds>) -> Hold {
-  found = error.found(tx.one<SummaryRow>("select * from {summaries(one)} summary"))
+pub fn show(edit tx: Tx, one: sql.Rows<Holds>) -> Hold { error.found(find(edit tx, one)) }
+
+pub fn find(edit tx: Tx, one: sql.Rows<Holds>) -> Hold? {
+  found = try tx.one<SummaryRow>("select * from {summaries(one)} summary")
   summary = found.summary(vacancies.held_by(edit tx, one))
   Contents { items, layout } = error.found(tx.one<Contents>("select items, layout from {one}"))
   Hold {

@@ -1,0 +1,97 @@
+// Two kinds of route that are like the library's, but keep no reply under an idempotency key. The
+// first request gets the reply from its own transaction. A repeat isn't done again, and gets what
+// `show` finds then, or 409 `already_done` if that's none.
+import error
+import serving
+import type_parts
+import server/db { ForAdmit, Tx }
+import server/http { Input, Reply }
+import server/marks
+import server/repeats
+import server/verbs { Caller }
+
+pub fn change<W: Caller<Text>, A: record of Input, R: Reply>(
+  edit router: http.Router<Text>,
+  route: Route<W, A>,
+  handler: pure fn(W, edit Tx, ..A) -> R fails error.Error allowing marks.InTx,
+  show: readonly fn(W, edit Tx, ..A) -> R? fails error.Error allowing serving.Reads,
+) {
+  from handler, show
+
+  router.writes(route.planned, call => {
+    W.enter(call.by, call.request)
+    key = repeats.key_sent(call)
+    once<W, A, R>(call, key, show, (caller, tx) => {
+      handler(caller, edit tx, ..call.inputs<A>()).respond()
+    })
+  })
+}
+
+// `prepare` does slow work ahead of the transaction. It runs for a repeat too.
+pub fn change_after<W: Caller<Text>, A: record of Input, P: Owned, R: Reply, O: Reply>(
+  edit router: http.Router<Text>,
+  route: Route<W, A>,
+  prepare: concurrent nonsaving fn(W, ..A) -> P fails error.Error,
+  handler: pure fn(W, edit Tx, P) -> O fails error.Error allowing marks.InTx,
+  show: readonly fn(W, edit Tx, ..A) -> R? fails error.Error allowing serving.Reads,
+) {
+  from prepare, handler, show
+
+  router.writes(route.planned, call => {
+    W.enter(call.by, call.request)
+    key = repeats.key_sent(call)
+    (asker, inputs) = (admit<W>(call), call.inputs<A>())
+
+    // A repeat may be refused because of what the first request did, so its key has to be looked at
+    // before it's told that.
+    prepared = Prepared<P>.ready(prepare(asker, ..inputs)) catch e { :refused(e) }
+    once<W, A, R>(call, key, show, (caller, tx) => match prepared {
+      :ready(value) => handler(caller, edit tx, value).respond()
+      :refused(refusal) => fail refusal
+    })
+  })
+}
+
+type Prepared<P> = ready(P) | refused(error.Error)
+
+fn admit<W: Caller<Text>>(call: http.Call<W.By>) -> W {
+  W.Tx.by_itself(tx => W.admit(call.verified(), call.inputs<W.Given>(), edit tx))
+}
+
+fn once<W: Caller<Text>, A: record of Input, R: Reply>(
+  call: http.Call<W.By>,
+  key: repeats.Key?,
+  show: readonly fn(W, edit Tx, ..A) -> R? fails error.Error allowing serving.Reads,
+  run: pure fn(W, edit Tx) -> http.Response fails error.Error allowing marks.InTx,
+) -> http.Response {
+  save<W, A>(call, key, run) catch e {
+    if e.code != "already_done" { fail e }
+    caller = admit<W>(call)
+    shown = db.snapshot(tx => show(caller, edit tx, ..call.inputs<A>())) else fail e
+    shown.respond().as_repeat()
+  }
+}
+
+// The library doesn't keep a plain `http.Response`, so this fails a repeat with `already_done`.
+fn save<W: Caller<Text>, A: record of Input>(
+  call: http.Call<W.By>,
+  key: repeats.Key?,
+  run: pure fn(W, edit Tx) -> http.Response fails error.Error allowing marks.InTx,
+) -> http.Response {
+  verbs.change_once<http.Router<Text>, W, A, http.Response, error.Error>(call, key, :optional, run)
+}
+
+// A method and a path, which are checked against the handler as the library's are.
+pub type Route<W: Caller<Text>, A> { planned: read http.Planned<http.Writes, W.By> }
+
+pub Route<W: Caller<Text>, A: record of Input> is FromLiteral<()> {
+  fn plan(pieces: [Str], _known: [type_parts.Nothing?]) -> http.Planned<http.Writes, W.By>
+      fails type_parts.Refused {
+    (inputs, for_caller) = (http.taken_by<A>, http.taken_by<W.Given>)
+    http.plan<http.Writes, Text, W.By>(pieces[0], W.checks, inputs, for_caller, W.role)
+  }
+
+  fn fill(plan: http.Planned<http.Writes, W.By>, .._holes: ()) -> Route<W, A> {
+    Route { planned: plan }
+  }
+}

@@ -46,7 +46,7 @@ None.
 - An expired hold only comes back if its unit is vacant, nobody holds it, and it still takes the list and the kept layout. Only how things stand now counts, and not what happened in between, nor the unit's price.
 - An ended hold keeps its name and contact until its unit is deleted.
 - A lost token isn't replaced, even if the 201 itself was lost. The customer has to ask the manager to cancel the hold.
-- A refused hold or list still counts as a search. A hold counts toward the five of the address that made it, wherever its token is used.
+- A refused or repeated hold or list still counts as a search, and a refused or repeated date as one of the 60 of the address that sent it. A hold counts toward the five of the address that made it, wherever its token is used.
 - An address is an IPv4 address or an IPv6 /48, for holds as for searches.
 - A hold's token gets 401 on a manager's routes, and so does a manager's on the customer's.
 - `GET /healthz` says that the server is up, and doesn't ask the database.

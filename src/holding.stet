@@ -8,7 +8,8 @@ import server/db { Tx }
 import server/http { Anyone }
 import server/row
 import server/verbs { Verbs }
-import ./access { Holder, Holds }
+import ./access { Holds }
+import ./hold_limits { ReschedulingHolder }
 import ./holds { Contents }
 import ./items { Item }
 import ./names { Name }
@@ -168,17 +169,17 @@ fn find_listed(caller: SearchingHolder, edit tx: Tx, _: http.Request, _: NewList
 
 data NewDate is Json { until: Moment }
 
-fn change_date(holder: Holder, edit tx: Tx, new: NewDate) -> holds.Hold {
+fn change_date(caller: ReschedulingHolder, edit tx: Tx, new: NewDate) -> holds.Hold {
   check_until(edit tx, new.until)
-  own = access.own_hold(holder)
+  own = access.own_hold(caller.holder)
   is_live = tx.one<Int>("select id from {own.where(access.is_live())}") is not none
   if not is_live { check_can_come_back(edit tx, own) }
   tx.must_change("update {own} set status = 'held', until = {new.until}")
   holds.show(edit tx, own.read_only())
 }
 
-fn find_dated(holder: Holder, edit tx: Tx, _: NewDate) -> holds.Hold? {
-  holds.find(edit tx, access.own_hold(holder).read_only())
+fn find_dated(caller: ReschedulingHolder, edit tx: Tx, _: NewDate) -> holds.Hold? {
+  holds.find(edit tx, access.own_hold(caller.holder).read_only())
 }
 
 data Expired is Row { unit_id: Int, address: Text, contents: Contents }

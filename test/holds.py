@@ -67,8 +67,8 @@ def expire_every_hold():
 
 
 def come_back_at_once():
-    def move(token):
-        return send("PUT", "/hold/until", {"until": TOMORROW}, token=token)[0]
+    def move(customer, token):
+        return send("PUT", "/hold/until", {"until": TOMORROW}, token=token, customer=customer)[0]
 
     tokens = []
     for customer in range(2, 2 + CROWD):
@@ -76,7 +76,7 @@ def come_back_at_once():
         expire_every_hold()
 
     with ThreadPoolExecutor(CROWD) as pool:
-        statuses = sorted(pool.map(move, tokens))
+        statuses = sorted(pool.map(move, range(2, 2 + CROWD), tokens))
     assert statuses == [200] + [409] * (CROWD - 1), statuses
 
 

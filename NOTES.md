@@ -18,6 +18,7 @@ None.
 12. Only I and the unit's manager can see or end my hold.
 13. Changing my date never changes my price, my list or my layout.
 14. A hold that was cancelled or moved in never becomes live again.
+15. No one address can store more than its limits allow.
 
 ## Other rules
 - Every item has to be marked either as fragile or as bearing weight. There are no weights: what bears weight bears any.
@@ -47,6 +48,7 @@ None.
 - An ended hold keeps its name and contact until its unit is deleted.
 - A lost token isn't replaced, even if the 201 itself was lost. The customer has to ask the manager to cancel the hold.
 - A refused or repeated hold or list still counts as a search, and a refused or repeated date as one of the 60 of the address that sent it. A hold counts toward the five of the address that made it, wherever its token is used.
+- A hold counts once toward its address's 100 in 24 hours, however it ends or comes back, and stops counting if its unit is deleted. The 100 never stop a hold from coming back.
 - An address is an IPv4 address or an IPv6 /48, for holds as for searches.
 - A hold's token gets 401 on a manager's routes, and so does a manager's on the customer's.
 - `GET /healthz` says that the server is up, and doesn't ask the database.

@@ -216,6 +216,14 @@ pub fn count_live_holds(edit tx: Tx, address: Str) -> Int {
   row.required(tx.one<Int>("select count(*) from {live_holds()} hold where address = {address}"))
 }
 
+data MadeHold is Row { address: Text }
+
+// This counts them whatever has become of them.
+pub fn count_holds_made(edit tx: Tx, address: Str, period: Duration) -> Int {
+  recent = Holds.whole(Facilities.whole()).any_owner_read<MadeHold>("made_at > now() - {period}")
+  row.required(tx.one<Int>("select count(*) from {recent} hold where address = {address}"))
+}
+
 // These are other customers' too.
 pub fn holds_on(unit_id: Int) -> sql.Writable<Holds, sql.Everyone> {
   Holds.whole(Facilities.whole()).shared().where("unit_id = {unit_id}")

@@ -129,5 +129,17 @@ pub Migrations is db.Schema {
           and new.items = old.items and new.layout = old.layout)
         """,
     ).ignorable(),
+    // It's null in the holds from before this step.
+    db.step(
+      "add_hold_made_at",
+      """
+        alter table hold add column made_at timestamptz;
+        alter table hold alter column made_at set default now()
+        """,
+    ).ignorable(),
+    db.step(
+      "index_hold_made_at",
+      "create index concurrently if not exists made_by_address on hold (address, made_at)",
+    ),
   ]
 }

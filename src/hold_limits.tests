@@ -158,7 +158,7 @@ test "a hold is refused just when its address has made 100 in the last 24 hours"
       }
 
       wait(1m)  // for the limit on searches, which moving the clock doesn't refill
-      move_clock(1h * (1 + rng.below(9)))
+      move_clock(4h + 1m * rng.below(90))  // So a day has five of these rounds, but not all eight.
     }
 
     expect refusals > 0 and made.size > 100
@@ -170,7 +170,7 @@ test "an address that has made 98 holds and asks for four at once gets two" {
   with_two_units(ann => {
     hold_scenes.add_units_up_to(ann, 4)
     expect hold(unit_a).post("/hold/cancel", "").status() == 200
-    copy_the_hold(97)
+    copy_the_cancelled_hold(97)
     calls =
       List.filled_by(4, at => visitor().new_request("POST", "/holds", json.encode(Ask(at + 1))))
     statuses = simulate(only: [], () => tasks.map(calls, call => call.send().status()))
@@ -178,14 +178,26 @@ test "an address that has made 98 holds and asks for four at once gets two" {
   })
 }
 
-fn copy_the_hold(times: Int) {
+test "an address that has made 100 holds can still bring one back, and change it" {
+  with_two_units(_ => {
+    cy = customer_of(Ask { ..Ask(unit_a), until: Clock.now() + 1m }.send())
+    expect hold(unit_b).post("/hold/cancel", "").status() == 200
+    copy_the_cancelled_hold(98)
+    move_clock(1h)
+    expect cy.put("/hold/until", date_in(1h)).text_at("status") == "held"
+    expect cy.put("/hold/items", list_of(hold_scenes.crates(1))).status() == 200
+    expect refusal(Ask(unit_b).send()) == "429 too_many_holds"
+  })
+}
+
+fn copy_the_cancelled_hold(times: Int) {
   with db.Pool = db.new_pool(), db.Db = test_db.of_scene() {
     _ = db.execute(db.unchecked("""
       insert into hold (facility_id, unit_id, token_hash, address, status,
         monthly_cents, name, contact, until, items, layout)
       select facility_id, unit_id, int8send(n), address, status,
         monthly_cents, name, contact, until, items, layout
-      from hold, generate_series(1, {times}) n
+      from hold, generate_series(1, {times}) n where status = 'cancelled'
       """))
   }
 }

@@ -36,7 +36,6 @@ pub fn add_routes(edit router: http.Router<Text>) {
   })
 }
 
-const holds_per_address = 5
 const max_days = 14
 const grace_hours = 24
 
@@ -45,12 +44,6 @@ fn check_until(edit tx: Tx, until: Moment) {
   if not (now < until <= now + 24h * max_days) {
     refusal = error.bad_request("must be in the future, and at most {max_days} days ahead")
     fail error.with_field(refusal, "until")
-  }
-}
-
-fn check_room_for_hold(edit tx: Tx, address: Str) {
-  if access.count_live_holds(edit tx, address) >= holds_per_address {
-    fail error.new(429, "your address has {holds_per_address} holds", code: "too_many_holds")
   }
 }
 
@@ -94,7 +87,7 @@ data NewHold is Json {
 // Fails with the first refusal that applies, short of packing the unit.
 fn NewHold.available_unit(self, edit tx: Tx, address: Str) -> Vacancy {
   check_until(edit tx, @until)
-  check_room_for_hold(edit tx, address)
+  hold_limits.check_room_for_new_hold(edit tx, address)
   unit = error.found(vacancies.by_id(edit tx, @unit_id))
   if unit.monthly_cents != @monthly_cents {
     fail error.conflict("the unit's price has changed", code: "price_changed")
@@ -194,7 +187,7 @@ fn check_can_come_back(edit tx: Tx, own: sql.Writable<Holds, sql.Everyone>) {
     else fail holds.ended()
 
   _ = holds.expire_lapsed(edit tx, access.rival_holds(unit_id, address))
-  check_room_for_hold(edit tx, address)
+  hold_limits.check_room_for_live_hold(edit tx, address)
 
   // As in a search, a unit that's held can't be told from one that's let.
   unit = vacancies.by_id(edit tx, unit_id)

@@ -88,8 +88,23 @@ fn pieces_left_over(in_order: [Item], room: Dimensions, door: Door, preference: 
   left_over
 }
 
+// The list with its like lines joined in the first one's place.
+fn joined(belongings: [Item]) -> List<Item> {
+  var lines = List<Item>()
+  for next in belongings {
+    if lines.find_where(line => Item { ..line, name: next.name, quantity: next.quantity } == next)
+        is some(at) {
+      lines[at].quantity += next.quantity
+    } else {
+      lines.push(next)
+    }
+  }
+
+  lines
+}
+
 fn fewest_left_over(belongings: [Item], room: Dimensions, door: Door) -> Int {
-  by_size = belongings.sorted_by(it => -it.size.width * it.size.depth * it.size.height)
+  by_size = joined(belongings).sorted_by(it => -it.size.width * it.size.depth * it.size.height)
   sturdy_first = by_size.sorted_by(it => it.strength is :fragile)
   var fewest = Int.max_value()
   for preference in Preference.all {
@@ -117,6 +132,28 @@ test "the packing leaves no more over than a plain one" (seed: u32) {
     for door in [open_front, Door { width: 4 + rng.below(8), height: 8 + rng.below(8) }] {
       expect pack(belongings, room, door).left_over.sum()
         <= fewest_left_over(belongings, room, door)
+    }
+  }
+}
+
+// The lines have few shapes, and some of the same volume, so that like ones come between others
+// that are nearly alike.
+test "however like things are split among lines, they're packed as well as on one" (seed: u32) {
+  var rng = random.new(seed)
+  for _ in 0..40 {
+    (shape, other) = (any_size(edit rng, 2, 8), any_size(edit rng, 1, 12))
+    shapes = [shape, shape, size(shape.height, shape.width, shape.depth), other]
+    belongings = List.filled_by(2 + rng.below(8), at => {
+      strength: Strength = if rng.below(5) == 0 { :fragile } else { :bears_weight }
+      line = item(shapes[rng.below(4)], 1 + rng.below(8), rng.below(5) == 0, strength)
+      Item { ..line, name: "line {at}" }
+    })
+
+    room = any_size(edit rng, 8, 16)
+    for door in [open_front, Door { width: 4 + rng.below(8), height: 8 + rng.below(8) }] {
+      left_over = pack(belongings, room, door).left_over.sum()
+      expect left_over <= pack(joined(belongings), room, door).left_over.sum()
+      expect left_over <= fewest_left_over(belongings, room, door)
     }
   }
 }

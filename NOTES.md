@@ -19,6 +19,7 @@ None.
 13. Changing my date never changes my price, my list or my layout.
 14. A hold that was cancelled or moved in never becomes live again.
 15. No one address can store more than its limits allow.
+16. However I split like things among lines, I lose no unit by it.
 
 ## Other rules
 - Every item has to be marked either as fragile or as bearing weight. There are no weights: what bears weight bears any.
@@ -30,6 +31,7 @@ None.
 - Units of the same price are in order of id.
 - A miss names every item that can't get in, in the order of the customer's list.
 - An item is named with only the first thing that stops it. If any item can't get into a unit, the rest aren't packed there, so `no_room` never comes with another reason.
+- If only some like pieces find room, those on the last lines are the ones left over. Lines whose sides are the same but in another order aren't alike.
 - A city matches whatever its case, and spaces around it are ignored. An unknown city or facility has no units.
 - A unit's door can't be wider or higher than the unit, and its label is unique in its facility (409). Labels are compared exactly, so `A1` and `a1` are two units.
 - A name can't be all white space, or have a character below U+0020, such as a tab or a newline. Any other is kept, even an invisible one or Unicode's line separator.

@@ -1,12 +1,13 @@
 // Packs a customer's list into one unit. This only chooses which piece goes next and how it's
 // turned, since loading.stet keeps the layout's rules whatever is chosen.
-import ./items { Dimensions, Item, is_allowed_orientation, max_pieces }
+import ./items { Dimensions, Item, Strength, is_allowed_orientation, max_pieces }
 import ./layouts { Placement, is_layout, is_sound, pieces_of }
 import ./loading { Loading }
 import ./openings { Door, can_enter }
 import ./turning { facings, has_room_for_turns, may_face }
 
 pub type PieceCount = Int where 0 <= it <= max_pieces
+type PieceTotal = Int where 0 <= it <= max_pieces * Size.max_items()
 
 // `left_over` has, for each item, the number of its pieces that found no place.
 pub data Packing { placements: List<Placement>, left_over: List<PieceCount> }
@@ -61,9 +62,10 @@ pub fn pack(items: [Item], room: Dimensions, door: Door) -> Packing {
   claim if fits_in_single_file(items, room, door) { result.is_complete() }
 
   var best = Packing { placements: [], left_over: quantities(items) }
+  alike = like_lines(items)
   for order in Order.all {
     for stance in Stance.all {
-      packing = pack_once(items, room, door, order, stance)
+      packing = pack_once(items, alike, room, door, order, stance)
       if packing.is_complete() { return packing }
       if packing.pieces_left() < best.pieces_left() { best = packing }
     }
@@ -74,12 +76,48 @@ pub fn pack(items: [Item], room: Dimensions, door: Door) -> Packing {
 
 fn quantities(items: [Item]) -> List<PieceCount> { items.map(item => PieceCount(item.quantity)) }
 
-fn pack_once(items: [Item], room: Dimensions, door: Door, order: Order, stance: Stance) -> Packing {
+// Lines that differ only in name and quantity are packed as if they were one. So each is placed
+// along with the `first` of its kind, and plans for the `later_pieces` on the lines after it.
+data LikeLines { first: Size, later_pieces: PieceTotal }
+
+fn like_lines(items: [Item]) -> List<LikeLines> {
+  claim result.size == items.size
+
+  var first_of = Map<(Dimensions, Bool, Strength), Size>(), lines = List<LikeLines>()
+  for at, item in items {
+    invariant every _, first in first_of { first < at }
+    invariant every line in lines { line.first < at }
+
+    first = first_of.get_or_insert((item.size, item.upright, item.strength), at)
+    lines.push(LikeLines { first, later_pieces: 0 })
+  }
+
+  var pieces = List.filled(items.size, 0)
+  for at in reverse 0..items.size {
+    invariant every count in pieces { 0 <= count <= max_pieces * (items.size - at) }
+    invariant every line in lines { line.first < items.size }
+
+    lines[at].later_pieces = pieces[lines[at].first]
+    pieces[lines[at].first] += items[at].quantity
+  }
+
+  lines
+}
+
+fn pack_once(
+  items: [Item],
+  alike: [LikeLines],
+  room: Dimensions,
+  door: Door,
+  order: Order,
+  stance: Stance,
+) -> Packing {
+  proved require alike.size == items.size
   claim result.accounts_for(items, room, door)
   claim if fits_in_single_file(items, room, door) { result.is_complete() }
 
   var loading = Loading(room, door), left_over = quantities(items)
-  in_order = order.arrange(items)
+  in_order = order.arrange(items, alike)
   spec depths = in_order.map(item => file_depth(items[item], room))
   for done, item in in_order {
     invariant every later in in_order[done..] { left_over[later] == items[later].quantity }
@@ -88,7 +126,7 @@ fn pack_once(items: [Item], room: Dimensions, door: Door, order: Order, stance: 
         and every earlier in in_order[..done] { left_over[earlier] == 0 }
     }
 
-    left_over[item] = load_item(edit loading, items, item, stance)
+    left_over[item] = load_item(edit loading, items, item, alike[item].later_pieces, stance)
   }
 
   Packing { placements: loading.placements, left_over }
@@ -96,7 +134,13 @@ fn pack_once(items: [Item], room: Dimensions, door: Door, order: Order, stance: 
 
 // Puts each of the item's pieces in the first space that can hold it, and returns how many are
 // left.
-fn load_item(edit loading: Loading, items: [Item], item: Size, stance: Stance) -> PieceCount {
+fn load_item(
+  edit loading: Loading,
+  items: [Item],
+  item: Size,
+  later_pieces: PieceTotal,
+  stance: Stance,
+) -> PieceCount {
   proved require loading.is_safe(items) and item < items.size
   claim loading.is_safe(items)
     and loading.room == old loading.room
@@ -130,7 +174,8 @@ fn load_item(edit loading: Loading, items: [Item], item: Size, stance: Stance) -
 
     // Most of a search's time goes on this scan, so it doesn't ask which way the piece may face.
     at += loading.spaces[at..].find_where(space => listed.fits_in(space.block.size)) else break
-    if stance.choose(listed, orientations, loading.spaces[at].block.size, left) is some(turned) {
+    pieces = left + later_pieces
+    if stance.choose(listed, orientations, loading.spaces[at].block.size, pieces) is some(turned) {
       loading.place(items, item, turned, at)
       left -= 1
     } else {
@@ -151,13 +196,14 @@ spec fn can_go(item: Item, space: Dimensions, room: Dimensions, door: Door) -> B
 }
 
 // Returns the items' positions in the list.
-fn Order.arrange(self, items: [Item]) -> List<Size> {
+fn Order.arrange(self, items: [Item], alike: [LikeLines]) -> List<Size> {
+  proved require alike.size == items.size
   claim is_permutation(result, range_list(0, items.size))
 
   List.filled_by(items.size, at => Size(at)).sorted_by(at => {
     item = items[at]
     waits = self is :sturdy_first and item.strength is :fragile
-    (waits, -item.size.width * item.size.depth * item.size.height)
+    (waits, -item.size.width * item.size.depth * item.size.height, alike[at].first)
   })
 }
 
@@ -166,7 +212,7 @@ fn Stance.choose(
   item: Item,
   orientations: [Dimensions],
   space: Dimensions,
-  pieces: Size,
+  pieces: Int,
 ) -> Dimensions? {
   claim match result {
     some(chosen) => orientations.has(chosen) and chosen.fits_in(space)
@@ -178,13 +224,14 @@ fn Stance.choose(
 }
 
 // Every stance tries to save floor. They differ over whether rows should be deep or shallow, over
-// whether to plan for the rest of the item's `pieces`, and over whether to keep its top as its top.
+// whether to plan for the rest of the `pieces` like it, and over whether to keep its top as its
+// top.
 fn Stance.cost(
   self,
   item: Item,
   turned: Dimensions,
   space: Dimensions,
-  pieces: Size,
+  pieces: Int,
 ) -> (Bool, Int, Int, Int) {
   floor = turned.width * turned.depth
   match self {
@@ -201,7 +248,7 @@ fn Stance.cost(
 }
 
 // How many of the pieces a grid of them in the space would have no room for.
-fn overflow(turned: Dimensions, space: Dimensions, pieces: Size) -> Int {
+fn overflow(turned: Dimensions, space: Dimensions, pieces: Int) -> Int {
   capacity =
     (space.width / turned.width) * (space.depth / turned.depth) * (space.height / turned.height)
   max(pieces - capacity, 0)

@@ -1,24 +1,14 @@
 #!/usr/bin/env -S python3 -B
 """Runs the largest holds through each route, and has a crowd ask for units at once."""
-import json
 import time
 from concurrent.futures import ThreadPoolExecutor
-from urllib.error import HTTPError
 
 from hardest import BOX, rods
-from server import call, post, run, size, sql
+from server import TOMORROW, post, run, send, size, sql
 
 UNITS, WAY, CROWD = 5000, 20, 100
 LONGEST_NAME = "\N{PACKAGE}" * 100
 LARGEST_LIST = [{**rod, "name": LONGEST_NAME} for rod in rods()]
-TOMORROW = time.strftime("%Y-%m-%dT%H:%M:%SZ", time.gmtime(time.time() + 86400))
-
-
-def send(method, path, body=None, **caller):
-    try:
-        return 200, json.loads(call(path, body, method=method, **caller))
-    except HTTPError as refusal:
-        return refusal.code, json.load(refusal)
 
 
 def timed(status, method, path, body=None, **caller):

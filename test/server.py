@@ -4,12 +4,14 @@ import os
 import subprocess
 import time
 import urllib.request
+from urllib.error import HTTPError
 
 TOKEN = "the-admin-token-for-this-script"
 SIDES = ("width", "depth", "height")
+TOMORROW = time.strftime("%Y-%m-%dT%H:%M:%SZ", time.gmtime(time.time() + 86400))
 
 
-def call(path, body=None, customer=1, token=TOKEN, method=None):
+def call(path, body=None, customer=1, token=TOKEN, method=None, key=None):
     """Each customer has an address of their own, which is given as a proxy would give it."""
     request = urllib.request.Request(
         os.environ["URL"] + path,
@@ -18,7 +20,8 @@ def call(path, body=None, customer=1, token=TOKEN, method=None):
         headers={
             "authorization": f"Bearer {token}",
             "content-type": "application/json",
-            "x-forwarded-for": f"192.0.2.{customer}",
+            "x-forwarded-for": f"10.0.{customer // 256}.{customer % 256}",
+            **({"idempotency-key": key} if key else {}),
         },
     )
     with urllib.request.urlopen(request, timeout=120) as reply:
@@ -27,6 +30,14 @@ def call(path, body=None, customer=1, token=TOKEN, method=None):
 
 def post(path, body, customer=1):
     return json.loads(call(path, body, customer))
+
+
+def send(method, path, body=None, **caller):
+    """Returns the status, which is 200 for any success, and the reply."""
+    try:
+        return 200, json.loads(call(path, body, method=method, **caller))
+    except HTTPError as refusal:
+        return refusal.code, json.load(refusal)
 
 
 def wait_for_server():
@@ -43,14 +54,14 @@ def size(*inches):
 
 
 def sql(statements):
-    subprocess.run(
-        ["psql", "-q", "-v", "ON_ERROR_STOP=1", os.environ["DATABASE_URL"], "-c", statements],
-        check=True,
+    return subprocess.check_output(
+        ["psql", "-qAt", "-v", "ON_ERROR_STOP=1", os.environ["DATABASE_URL"], "-c", statements],
+        text=True,
     )
 
 
-def run(script):
-    env = {**os.environ, "ADMIN_TOKEN": TOKEN, "STET_BEHIND_PROXY": "http"}
+def run(script, **settings):
+    env = {**os.environ, "ADMIN_TOKEN": TOKEN, "STET_BEHIND_PROXY": "http", **settings}
     with subprocess.Popen([os.environ["PROGRAM"]], env=env) as server:
         try:
             wait_for_server()

@@ -1,0 +1,122 @@
+// Requests that are retried with their keys, whatever became of the earlier tries.
+import json
+import keys
+import random
+import tasks
+import server/scenarios { Call, Reply, set_peer, wait }
+import server/test_db
+import ./hold_scenes {
+  Ask, crates, date_in, hold, layout, list_of, refusal, unit_a, visitor, with_key, with_two_units,
+}
+import ./scenes
+
+with scenarios
+with Keys, keys.KeyChecks = scenes.test_keys()
+
+// Drops every connection to the database twice, at drawn steps of the request.
+fn send_and_drop(edit rng: random.Rng, call: Call) -> Reply {
+  delays = [10ms * rng.below(50), 10ms * rng.below(15)]
+  set_peer("sql", :slow(10ms))
+  (reply, _) = tasks.all(
+    () => call.send(),
+    () => {
+      for delay in delays {
+        wait(delay)
+        set_peer("sql", :down)
+        wait(1ms)
+        set_peer("sql", :slow(10ms))
+      }
+    },
+  )
+
+  set_peer("sql", :ok)
+  wait(10s)
+  reply
+}
+
+// Tries up to three times while the database is failing, and then once it's healthy.
+fn retried(edit rng: random.Rng, call: Call) -> Reply {
+  for _ in 0..3 {
+    reply = send_and_drop(edit rng, call)
+    if reply.status() < 500 { return reply }
+  }
+
+  call.send()
+}
+
+type FewSeeds = u8 where it < 4
+
+fn holding(ask: Ask, address: Str) -> Call {
+  with_key(visitor(address), "hold {ask.unit_id}").new_request("POST", "/holds", json.encode(ask))
+}
+
+fn is_held(unit_id: Int) -> Bool {
+  not test_db.rows("select id from hold where unit_id = {unit_id}").is_empty()
+}
+
+// A try that made no hold must leave no trace, so it's even forgotten for another address.
+test "however the database fails, a retry is refused just if its hold was made" (seed: FewSeeds) {
+  set_time_limit(120s)
+  var rng = random.new(seed)
+  with_two_units(ann => {
+    hold_scenes.add_units_up_to(ann, 20)
+    for id in 1..=20 {
+      (ask, home) = (Ask(id), "192.0.2.{id}")
+      for _ in 0..=rng.below(2) {
+        reply = send_and_drop(edit rng, holding(ask, home))
+        expect reply.status() >= 500 or is_held(id)
+      }
+
+      if is_held(id) {
+        expect refusal(holding(ask, home).send()) == "409 already_done"
+      } else {
+        expect holding(ask, if id % 2 == 0 { home } else { "198.51.100.{id}" }).send().status()
+          == 201
+      }
+
+      expect test_db.rows("select status from hold where unit_id = {id}") == [["held"]]
+    }
+  })
+}
+
+test "however the database fails, a change that's retried is made, and isn't made again" (
+  seed: FewSeeds,
+) {
+  set_time_limit(120s)
+  var rng = random.new(seed)
+  with_two_units(ann => {
+    cy = hold(unit_a)
+    var calls = List<Call>()
+    for n in 1..=4 {
+      (date, door) = (date_in(24h * n), scenes.front_door.replace("48", "{50 + n}"))
+      round = [
+        with_key(cy, "date {n}").new_request("PUT", "/hold/until", date),
+        with_key(cy, "list {n}").new_request("PUT", "/hold/items", list_of(crates(n))),
+        with_key(ann, "door {n}").new_request("PUT", "/openings/1", door),
+      ]
+
+      for call in round { expect retried(edit rng, call).status() == 200 }
+      shown = cy.get("/hold")
+      expect json.decode<Moment>(shown.json_at("until"))
+        == json.decode<Map<Text, Moment>>(date)["until"]
+      expect layout(shown).size == n and shown.int_at("unit.way.0.width") == 50 + n
+      calls.extend(round)
+    }
+
+    cancelled = retried(edit rng, with_key(cy, "cancel").new_request("POST", "/hold/cancel", ""))
+    expect cancelled.text_at("status") == "cancelled"
+    for call in calls.reversed() { expect call.send().status() == 200 }
+    expect cy.get("/hold").body == cancelled.body
+    expect ann.get("/facilities/1/openings").int_at("items.0.width") == 54
+  })
+}
+
+test "of three tries of a hold that are sent at once, one makes it, and the others are told so" {
+  set_time_limit(120s)
+  with_two_units(_ => {
+    calls = List.filled(3, holding(Ask(unit_a), hold_scenes.home))
+    replies = simulate(only: [], () => tasks.map(calls, call => call.send()))
+    expect replies.filter(reply => reply.status() != 201).map(refusal)
+      == List.filled(2, "409 already_done")
+  })
+}

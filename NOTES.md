@@ -20,6 +20,7 @@ None.
 14. A hold that was cancelled or moved in never becomes live again.
 15. No one address can store more than its limits allow.
 16. However I split like things among lines, I lose no unit by it.
+17. A retry with the same key is never done twice, and isn't refused over a hold that was never made.
 
 ## Other rules
 - Every item has to be marked either as fragile or as bearing weight. There are no weights: what bears weight bears any.
@@ -48,6 +49,7 @@ None.
 - A hold's customer can move its `until` any number of times, to at most 14 days from then, and that isn't a search. It brings back a hold that expired under 24 hours ago, unless the address that made it has five live holds.
 - An expired hold only comes back if its unit is vacant, nobody holds it, and it still takes the list and the kept layout. Only how things stand now counts, and not what happened in between, nor the unit's price.
 - An ended hold keeps its name and contact until its unit is deleted.
+- A retry of a hold that was made gets 409 `unsure` if it comes from another address, since it may be a stranger's.
 - A lost token isn't replaced, even if the 201 itself was lost. The customer has to ask the manager to cancel the hold.
 - A refused or repeated hold or list still counts as a search, and a refused or repeated date as one of the 60 of the address that sent it. A hold counts toward the five of the address that made it, wherever its token is used.
 - A hold counts once toward its address's 100 in 24 hours, however it ends or comes back, and stops counting if its unit is deleted. The 100 never stop a hold from coming back.

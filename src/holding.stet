@@ -7,7 +7,6 @@ import server/auth
 import server/db { Tx }
 import server/http { Anyone }
 import server/row
-import server/verbs { Verbs }
 import ./access { Holds }
 import ./hold_limits { ReschedulingHolder }
 import ./holds { Contents }
@@ -24,7 +23,7 @@ import ./vacancies { Vacancy }
 
 pub fn add_routes(edit router: http.Router<Text>) {
   router.with(http.Options { max_body: search.max_body }, group => {
-    group.change_after("POST /holds", try_hold, add_hold)
+    retries.change_after(edit group, "POST /holds", try_hold, add_hold, show_nothing)
     group.with(
       access.for_holders,
       own => retries.change_after(edit own, "PUT /hold/items", try_list, replace_list, find_listed),
@@ -98,12 +97,7 @@ fn NewHold.available_unit(self, edit tx: Tx, address: Str) -> Vacancy {
 
 data TriedHold { asked: NewHold, address: Text, plan: Plan }
 
-fn try_hold(
-  _: Anyone<Searches>,
-  take _key: http.CallKey,
-  request: http.Request,
-  asked: NewHold,
-) -> TriedHold {
+fn try_hold(_: Anyone<Searches>, request: http.Request, asked: NewHold) -> TriedHold {
   // Unlike `source`, this is the same after a restart, and in each copy of the server.
   address = "{request.stable_source()}"
   search_limits.in_turn(request, () => {
@@ -131,6 +125,11 @@ fn add_hold(_: Anyone<Searches>, edit tx: Tx, tried: TriedHold) -> http.Response
 
   added = holds.show(edit tx, on_unit.read_only().where("id = {id}"))
   http.json(201, json.encode(added)).with_token("token", token)
+}
+
+// Only its token opens a hold, and that isn't kept.
+fn show_nothing(_: Anyone<Searches>, edit _tx: Tx, _: http.Request, _: NewHold) -> holds.Hold? {
+  none
 }
 
 // ## Replacing its list

@@ -27,7 +27,9 @@ pub fn change<W: Caller<Text>, A: record of Input, R: Reply>(
   })
 }
 
-// `prepare` does slow work ahead of the transaction. It runs for a repeat too.
+// `prepare` does slow work ahead of the transaction, even for a repeat. The library's
+// `change_after` saves the key before that work, and a failure can then leave an anonymous caller's
+// key used for nothing. Here the key and the change are saved together or not at all.
 pub fn change_after<W: Caller<Text>, A: record of Input, P: Owned, R: Reply, O: Reply>(
   edit router: http.Router<Text>,
   route: Route<W, A>,

@@ -172,6 +172,10 @@ test "an expired hold either comes back, or else its unit is shrunk, let, delete
 
     // Once it's recorded as expired, the manager's change doesn't write the hold's row.
     expect ann.patch("/units/1", `{"label":"A1"}`).status() == 200
+
+    // This opens a second connection. If the customer had to wait for one, the unit could be gone
+    // before their token was looked up, which is no race and gets 401.
+    _ = tasks.all(() => cy.get("/hold"), () => ann.get("/units/1"))
     statuses = overlap(moving(cy), ann.new_request(method, path, body))
     expect statuses == (200, 409) or statuses == (409, changed)
   })

@@ -18,7 +18,7 @@ None.
 12. Only I and the unit's manager can see or end my hold.
 13. Changing my date never changes my price, my list or my layout.
 14. A hold that was cancelled or moved in never becomes live again.
-15. No one address can store more than its limits allow.
+15. No one address can store more than its limits allow, or keep a manager from making a valid change.
 16. However I split like things among lines, I lose no unit by it.
 17. A retry with the same key is never done twice, and isn't refused over a hold that was never made.
 

@@ -141,5 +141,16 @@ pub Migrations is db.Schema {
       "index_hold_made_at",
       "create index concurrently if not exists made_by_address on hold (address, made_at)",
     ),
+    // A trigger counts the versions, so that no route and no older build can forget to.
+    db.step(
+      "add_hold_list_version",
+      """
+        alter table hold add column list_version bigint not null default 0;
+        create function next_list_version() returns trigger language plpgsql as
+          'begin new.list_version := old.list_version + 1; return new; end';
+        create trigger next_list_version before update of items on hold
+          for each row execute function next_list_version()
+        """,
+    ).ignorable(),
   ]
 }

@@ -137,6 +137,15 @@ test "the database doesn't let a new date change a hold's price, list or layout"
   })
 }
 
+test "the database gives a hold's list a new version whenever it's written" {
+  scenes.with_rows([two_facilities, add_hold("a")], () => {
+    for version in 1..=2 {
+      expect is_saved("update hold set items = '[1]'") and is_saved("update hold set until = now()")
+      expect test_db.rows("select list_version from hold") == [["{version}"]]
+    }
+  })
+}
+
 test "a hold that expired before dates could be changed can come back" {
   token = "x".repeat(43)
   expired: Sql = """

@@ -6,6 +6,7 @@ import server/scenarios { Call, TestClient, move_clock, set_peer, wait }
 import ./hold_scenes {
   Ask, crates, expired_hold, hold, layout, list_of, unit_a, unit_b, visitor, with_two_units,
 }
+import ./samples { item, size }
 import ./scenes
 
 with scenarios
@@ -94,6 +95,28 @@ test "a list either grows, or else its unit shrinks" {
     after = (layout(ann.get("/holds/1")).size, ann.get("/units/1").int_at("size.depth"))
     expect (statuses, after) == ((200, 409), (16, 120))
       or (statuses, after) == ((409, 200), (5, 60))
+  })
+}
+
+// The lists behind an opening are tried ahead of the transaction that changes it, so here the
+// customer's request starts at each step of the manager's too.
+test "a list is either replaced, or else its way is narrowed for the old one" {
+  set_time_limit(120s)
+  is_manager_first = each(false, true)
+  with_two_units(ann => {
+    widening = hold(unit_a).new_request("PUT", "/hold/items", list_of([item(size(40, 40, 40))]))
+    narrowing = ann.new_request("PUT", "/openings/1", scenes.lift.replace("42", "30"))
+    statuses = if is_manager_first {
+      overlap(narrowing, widening)
+    } else {
+      overlap(widening, narrowing)
+    }
+
+    expect statuses is (200, 409) | (409, 200)
+
+    shown = ann.get("/holds/1")
+    expect (shown.int_at("items.0.size.width"), shown.int_at("unit.way.0.door.width")) is (40, 42)
+      | (30, 30)
   })
 }
 

@@ -20,7 +20,7 @@ import ./quotas
 pub fn add_routes(edit router: http.Router<Text>) {
   router.query("GET /facilities/:id/openings", list_openings)
   router.change("POST /facilities/:id/openings", add_opening)
-  router.change("PUT /openings/:id", replace_opening)
+  router.change_after("PUT /openings/:id", try_opening, replace_opening)
   router.change("DELETE /openings/:id", delete_opening)
 }
 
@@ -84,7 +84,14 @@ fn add_opening(
   Created(row.required(added).named())
 }
 
-fn replace_opening(manager: Manager, edit tx: Tx, id: Id<Openings>, new: Details) -> NamedOpening {
+data TriedOpening { id: Id<Openings>, new: Details, trial: protection.Trial }
+
+fn try_opening(manager: Manager, take _key: http.CallKey, id: Id<Openings>, new: Details) -> TriedOpening {
+  TriedOpening { id, new, trial: protection.try_opening(manager, id, new.opening.value) }
+}
+
+fn replace_opening(manager: Manager, edit tx: Tx, tried: TriedOpening) -> NamedOpening {
+  TriedOpening { id, new, trial } = tried
   (door, cab) = new.door_and_cab()
   changed = tx.execute_one<OpeningRow>("""
     update {access.openings(manager)}
@@ -94,7 +101,7 @@ fn replace_opening(manager: Manager, edit tx: Tx, id: Id<Openings>, new: Details
     """)
 
   opening = error.found(changed).named()
-  protection.check_changed_opening(edit tx, manager, opening)
+  protection.check_changed_opening(edit tx, manager, id, trial)
   opening
 }
 

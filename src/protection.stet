@@ -4,10 +4,10 @@ import json
 import sql { Row }
 import server/db { Tx }
 import server/row_ids { Id }
-import ./access { Holds, Manager, Units }
+import ./access { Holds, Manager, Openings, Units }
 import ./holds { Contents }
 import ./items { Item }
-import ./opening_routes { NamedOpening }
+import ./openings { Opening }
 import ./refusals
 import ./trials
 
@@ -29,28 +29,62 @@ pub fn check_changed_unit(edit tx: Tx, manager: Manager, id: Id<Units>) {
   }
 }
 
-data Listed is Row { id: Int, items: json.AsText<List<Item>> }
+// ## A changed opening
+// Reading the lists behind an opening can take seconds, and a transaction that long loses to every
+// customer's. So they're tried beforehand, and the transaction only reads those that have changed.
+
+// The database counts up `list_version` whenever a list is written.
+data Version is Row { id: Int, list_version: Int }
+
+// Whether each list that was read can pass the opening.
+pub type Trial { opening: Opening, passes: Map<Version, Bool> }
+
+// Call this outside the transaction.
+pub fn try_opening(manager: Manager, id: Id<Openings>, opening: Opening) -> Trial {
+  db.snapshot(tx => {
+    live = holds_behind(manager, id).where(access.is_live()).read_only()
+    Trial { opening, passes: Map() }.brought_up_to_date(edit tx, manager, live)
+  })
+}
+
+// Call this once the opening has been written as it was tried.
+pub fn check_changed_opening(edit tx: Tx, manager: Manager, id: Id<Openings>, trial: Trial) {
+  live = holds.expire_lapsed(edit tx, holds_behind(manager, id))
+  current = trial.brought_up_to_date(edit tx, manager, live)
+  refuse_if_any(
+    current.passes.filter_map((hold, passes) => if passes { none } else { some(hold.id) }).sorted()
+  )
+}
+
+fn holds_behind(manager: Manager, id: Id<Openings>) -> sql.Writable<Holds, sql.Children> {
+  steps = access.way_steps(manager).where("opening_id = {id}")
+  access.holds(manager).where("unit_id in (select step.unit_id from {steps} step)")
+}
+
+data Listed is Row { version: Version, items: json.AsText<List<Item>> }
 
 // Thousands of holds may be behind one opening, and their lists wouldn't all fit in memory.
 const lists_per_read = 20
 
-pub fn check_changed_opening(edit tx: Tx, manager: Manager, changed: NamedOpening) {
-  steps = access.way_steps(manager).where("opening_id = {changed.id}")
-  behind = access.holds(manager).where("unit_id in (select step.unit_id from {steps} step)")
-  live = holds.expire_lapsed(edit tx, behind)
-  ids = tx.all<Int>("select id from {live} order by id")
-
-  var broken = List<Int>()
-  for batch in ids.chunks(lists_per_read) {
-    rows = access.holds(manager).where("id = any({batch})")
-    for hold in tx.all<Listed>("select id, items from {rows} order by id") {
-      if not trials.lets_everything_through(changed.opening.value, hold.items.value) {
-        broken.push(hold.id)
-      }
+// The result has just the holds that are `live`, as they are now.
+fn Trial.brought_up_to_date(self, edit tx: Tx, manager: Manager, live: sql.Rows<Holds>) -> Trial {
+  var passes = Map<Version, Bool>(), unread = List<Int>()
+  for version in tx.all<Version>("select id, list_version from {live}") {
+    if @passes.get(version) is some(known) {
+      passes[version] = known
+    } else {
+      unread.push(version.id)
     }
   }
 
-  refuse_if_any(broken)
+  for batch in unread.chunks(lists_per_read) {
+    rows = access.holds(manager).where("id = any({batch})")
+    for hold in tx.all<Listed>("select id, list_version, items from {rows}") {
+      passes[hold.version] = trials.lets_everything_through(@opening, hold.items.value)
+    }
+  }
+
+  Trial { opening: @opening, passes }
 }
 
 fn refuse_if_any(broken: [Int]) {

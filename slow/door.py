@@ -1,8 +1,16 @@
 #!/usr/bin/env -S python3 -B
-"""Has a manager correct a door with the most behind it, while one customer keeps changing a hold."""
+"""Has a manager correct a door with the most behind it, while one customer keeps changing a hold.
+
+Run it from the project's top, after `stet build`, with an empty database in DATABASE_URL.
+"""
+import os
+import sys
 import threading
 import time
 from concurrent.futures import ThreadPoolExecutor
+
+sys.path.append("test")
+os.environ.update(PROGRAM="tmp/main", PORT="8089", URL="http://127.0.0.1:8089")
 
 from server import TOMORROW, post, run, send, size, sql
 

@@ -47,4 +47,5 @@ def main():
             list(pool.map(search, [city] * 3, [1, 2, 3]))
 
 
-run(main)
+if __name__ == "__main__":
+    run(main)

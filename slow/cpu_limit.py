@@ -1,8 +1,8 @@
 #!/usr/bin/env -S python3 -B
 """Sends the searches that read the most, one at a time, with lists of every length.
 
-Some end just as they reach the route's limit on CPU time. This takes about eight minutes. Run it from
-the project's top, after `stet build`, with an empty database in DATABASE_URL.
+Some end just as they reach the route's limit on CPU time. This takes about eight minutes. Run
+it from the project's top, after `stet build`, with an empty database in DATABASE_URL.
 """
 import itertools
 import os
@@ -11,7 +11,7 @@ import sys
 sys.path.append("test")
 os.environ.update(PROGRAM="tmp/main", PORT="8089", URL="http://127.0.0.1:8089")
 
-from server import run, send, sql
+from server import cpu_seconds, run, send, sql
 from widest import CRATES, add_city
 
 customers = itertools.count(1)
@@ -28,11 +28,29 @@ def search_every_length():
         search(10 + n * 190 // 199)
 
 
+def search_near_the_limit():
+    """Lengthens or shortens each list so that it takes about the limit, on any machine."""
+    lines = 100
+    for n in range(150):
+        before = cpu_seconds()
+        search(lines)
+        is_quick = cpu_seconds() - before < 1 + n * 0.002
+        lines = max(1, min(lines + (3 if is_quick else -3), 200))
+
+
 def main():
     add_city("few", 200)
     search_every_length()
     sql("update unit set vacant = id <= 500")
     search_every_length()
+
+    # Now every unit is vacant, and each facility's units share one way, so little is read.
+    sql("""
+        update unit set vacant = true;
+        update way_step step set opening_id = first.opening_id from way_step first
+        where first.facility_id = step.facility_id and first.position = step.position
+          and first.unit_id = (select min(id) from unit where facility_id = step.facility_id)""")
+    search_near_the_limit()
 
 
 run(main)

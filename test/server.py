@@ -60,7 +60,14 @@ def sql(statements):
     )
 
 
+def cpu_seconds():
+    """How much CPU time the server has used."""
+    with open(f"/proc/{server.pid}/stat") as stat:
+        return sum(map(int, stat.read().split()[13:15])) / os.sysconf("SC_CLK_TCK")
+
+
 def run(script, **settings):
+    global server
     env = {**os.environ, "ADMIN_TOKEN": TOKEN, "STET_BEHIND_PROXY": "http", **settings}
     with subprocess.Popen([os.environ["PROGRAM"]], env=env) as server:
         try:

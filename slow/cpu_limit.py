@@ -1,7 +1,7 @@
 #!/usr/bin/env -S python3 -B
 """Sends the searches that read the most, one at a time, with lists of every length.
 
-Some end just as they reach the route's limit on CPU time. This takes about eight minutes. Run
+Some end just as they reach a search's limit on CPU time. This takes about nine minutes. Run
 it from the project's top, after `stet build`, with an empty database in DATABASE_URL.
 """
 import itertools
@@ -14,6 +14,7 @@ os.environ.update(PROGRAM="tmp/main", PORT="8089", URL="http://127.0.0.1:8089")
 from server import cpu_seconds, run, send, sql
 from widest import CRATES, add_city
 
+LIMIT = 0.75  # seconds, as in src/search_limits.stet
 customers = itertools.count(1)
 
 
@@ -34,7 +35,7 @@ def search_near_the_limit():
     for n in range(150):
         before = cpu_seconds()
         search(lines)
-        is_quick = cpu_seconds() - before < 1 + n * 0.002
+        is_quick = cpu_seconds() - before < LIMIT + n * 0.002
         lines = max(1, min(lines + (3 if is_quick else -3), 200))
 
 

@@ -86,7 +86,12 @@ fn add_opening(
 
 data TriedOpening { id: Id<Openings>, new: Details, trial: protection.Trial }
 
-fn try_opening(manager: Manager, take _key: http.CallKey, id: Id<Openings>, new: Details) -> TriedOpening {
+fn try_opening(
+  manager: Manager,
+  take _key: http.CallKey,
+  id: Id<Openings>,
+  new: Details,
+) -> TriedOpening {
   TriedOpening { id, new, trial: protection.try_opening(manager, id, new.opening.value) }
 }
 

@@ -15,10 +15,9 @@ import ./vacancies { Vacancy }
 pub const max_body = 512 << 10
 
 pub fn add_routes(edit router: http.Router<Text>) {
-  // The largest search computes for seconds, so it runs behind other callers' requests. Reading
-  // the most rows can take over the usual 250 ms, and can't go in `compute`. Keep `cpu` low, since
-  // a search only gives way to others once it has passed that.
-  options = http.Options { max_body, memory: 512 << 20, cpu: 1s, slow: :cut }
+  // The largest search computes for seconds. No known one reaches this `cpu`, since it's
+  // `search_limits.compute` that has the limit at which a search gives way to others.
+  options = http.Options { max_body, memory: 512 << 20, cpu: 60s, slow: :cut }
   router.with(options, group => group.read("POST /search", search))
 }
 
@@ -49,9 +48,9 @@ fn Search.answer(self, request: http.Request) -> http.Response {
   // The snapshot ends before the packing starts, so that a long search holds no connection.
   rows = db.snapshot(tx => vacancies.find(edit tx, @city, @facility_id))
 
-  // Only what's in `compute` may pass the request's CPU limit, so that includes joining the rows
-  // and writing the reply.
-  http.json(200, request.compute(() => json.encode(@results(rows.joined()))))
+  // Only what's in `compute` leaves the core to others, so that includes joining the rows and
+  // writing the reply.
+  http.json(200, search_limits.compute(request, () => json.encode(@results(rows.joined()))))
 }
 
 // This shows what `choose` returns for all of the vacant units, so its claims hold of the reply.

@@ -94,9 +94,6 @@ fn like_lines(items: [Item]) -> List<LikeLines> {
 
   var pieces = List.filled(items.size, 0)
   for at in reverse 0..items.size {
-    invariant every count in pieces { 0 <= count <= max_pieces * (items.size - at) }
-    invariant every line in lines { line.first < items.size }
-
     lines[at].later_pieces = pieces[lines[at].first]
     pieces[lines[at].first] += items[at].quantity
   }

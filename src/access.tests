@@ -4,8 +4,9 @@ import server/request_search
 import server/scenarios
 import server/two_worlds
 import ./hold_scenes { Ask }
-import ./samples { item, size }
+import ./samples { crates, item, size }
 import ./scenes { with_server }
+import ./search_scenes { list_of }
 
 with scenarios
 with Keys, keys.KeyChecks = scenes.test_keys()
@@ -13,7 +14,7 @@ with Keys, keys.KeyChecks = scenes.test_keys()
 fn set_up_manager(name: Str) -> Customer {
   manager = scenes.add_manager(name)
   facility = scenes.add_facility(manager, name)
-  lift = scenes.add_opening(manager, facility, scenes.lift.replace("Lift", name))
+  lift = scenes.add_opening(manager, facility, scenes.lift(name: name))
   for number in 1..=2 {
     _ = scenes.add_unit(manager, facility, scenes.NewUnit { label: "{name} {number}", way: [lift] })
   }
@@ -38,8 +39,8 @@ fn set_up_holds(name: Str) -> Customer {
 
   token = hold_new_unit(manager, facility, lift, "{name} held").text_at("token")
   holder = scenes.with_token("{name}'s customer", token)
-  expect holder.put("/hold/items", hold_scenes.list_of(hold_scenes.crates(2))).status() == 200
-  expect holder.put("/hold/until", hold_scenes.date_in(48h)).status() == 200
+  expect holder.put("/hold/items", list_of(crates(2))).status() == 200
+  expect hold_scenes.move(holder, 48h).status() == 200
   Customer {
     ..without_holds,
     people: [manager, holder],
@@ -111,7 +112,7 @@ test "nobody else can tell anything about a unit that's let" {
   two_worlds.run(with_server, worlds => {
     (ann, bo) = (scenes.add_manager("ann"), scenes.add_manager("bo"))
     facility = scenes.add_facility(ann)
-    way = [scenes.add_opening(ann, facility, scenes.lift)]
+    way = [scenes.add_opening(ann, facility, scenes.lift())]
     _ = scenes.add_unit(ann, facility, scenes.NewUnit { label: "vacant" })
     cheap = scenes.NewUnit { label: "cheap", monthly_cents: 1, way, vacant: false }
     dear = scenes.NewUnit { label: "dear", size: size(300, 300, 96), vacant: false }
@@ -127,7 +128,7 @@ test "nobody else can tell anything about a unit that's let" {
       search(outsider, facility)
 
       // The elevator is only on a way in one of the worlds.
-      _ = outsider.put("/openings/{way[0]}", scenes.front_door)
+      _ = outsider.put("/openings/{way[0]}", scenes.front_door())
       _ = outsider.delete("/openings/{way[0]}")
       _ = outsider.delete("/facilities/{facility}")
     }
@@ -141,12 +142,12 @@ test "nobody else can tell a held unit from one that's let" {
   hold_scenes.with_two_units(ann => {
     neighbor = hold_scenes.hold(hold_scenes.unit_b)
     calls = [scenes.add_manager("bo"), neighbor].flat_map(outsider => [
-      outsider.new_request("POST", "/search", hold_scenes.list_of(hold_scenes.crates(17))),
-      outsider.new_request("POST", "/holds", json.encode(Ask(hold_scenes.unit_a))),
+      outsider.new_request("POST", "/search", list_of(crates(17))),
+      Ask(hold_scenes.unit_a).request(outsider),
       outsider.new_request("GET", "/hold", ""),
       outsider.new_request("PATCH", "/units/1", `{"vacant":false}`),
       outsider.new_request("DELETE", "/units/1", ""),
-      outsider.new_request("PUT", "/openings/1", scenes.lift.replace("42", "1")),
+      outsider.new_request("PUT", "/openings/1", scenes.lift(door_width: 1)),
     ])
 
     _ = hold_scenes.hold(hold_scenes.unit_a)

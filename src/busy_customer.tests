@@ -2,46 +2,44 @@
 // time, so these make a long check slow by making the database slow.
 import keys
 import tasks
-import server/db
 import server/scenarios { TestClient, set_peer, wait }
-import server/test_db
-import ./hold_scenes { Ask, crates, customer_of, date_in, hold, list_of, unit_a, unit_b }
-import ./scenes
+import ./hold_scenes { hold, move, unit_a, unit_b }
+import ./samples { crates }
+import ./scenes { lift, run_sql }
+import ./search_scenes { list_of }
 
 with scenarios
 with Keys, keys.KeyChecks = scenes.test_keys()
 
 // Adds units behind the elevator, each with a copy of the first hold from an address of its own.
 fn hold_more_units(count: Int) {
-  with db.Pool = db.new_pool(), db.Db = test_db.of_scene() {
-    _ = db.execute(db.unchecked("""
-      with added as (
-        insert into unit (facility_id, label, width, depth, height, door_width, door_height,
-          monthly_cents, vacant)
-        select 1, n::text, 60, 120, 96, 48, 84, 1, true from generate_series(1, {count}) n
-        returning id
-      ), steps as (
-        insert into way_step (facility_id, unit_id, position, opening_id)
-        select 1, id, 0, 1 from added)
-      insert into hold (facility_id, unit_id, token_hash, address, status,
-        monthly_cents, name, contact, until, items, layout)
-      select 1, added.id, int8send(added.id), added.id, status,
-        monthly_cents, name, contact, until, items, layout
-      from hold, added
-      """))
-  }
+  _ = run_sql("""
+    with added as (
+      insert into unit (facility_id, label, width, depth, height, door_width, door_height,
+        monthly_cents, vacant)
+      select 1, n::text, 60, 120, 96, 48, 84, 1, true from generate_series(1, {count}) n
+      returning id
+    ), steps as (
+      insert into way_step (facility_id, unit_id, position, opening_id)
+      select 1, id, 0, 1 from added)
+    insert into hold (facility_id, unit_id, token_hash, address, status,
+      monthly_cents, name, contact, until, items, layout)
+    select 1, added.id, int8send(added.id), added.id, status,
+      monthly_cents, name, contact, until, items, layout
+    from hold, added
+    """)
 }
 
 type Habit = new_dates | new_lists | holding_and_cancelling | expiring_and_coming_back
 
 fn Habit.act(self, customer: TestClient, turn: Int) {
   match self {
-    :new_dates => expect customer.put("/hold/until", date_in(24h)).status() == 200
+    :new_dates => expect move(customer, 24h).status() == 200
     :new_lists => expect customer.put("/hold/items", list_of(crates(1 + turn % 5))).status() == 200
     :holding_and_cancelling => expect hold(unit_b).post("/hold/cancel", "").status() == 200
     :expiring_and_coming_back => {
       until = Clock.now() + 3s
-      expect customer.put("/hold/until", date_in(3s)).status() == 200
+      expect move(customer, 3s).status() == 200
       wait(until - Clock.now() - 1s)
     }
   }
@@ -63,8 +61,8 @@ test "whatever one customer keeps sending, a manager's valid change is made" {
     cy = hold(unit_a)
     hold_more_units(2_000)
     calls = [
-      ("PUT", "/openings/1", scenes.lift.replace("42", "43")),
-      ("PUT", "/openings/1", scenes.lift.replace("42", "30")),
+      ("PUT", "/openings/1", lift(door_width: 43)),
+      ("PUT", "/openings/1", lift(door_width: 30)),
       ("PATCH", "/units/1", `{"size":{"depth":130},"way":[1,1]}`),
       ("POST", "/holds/2/move_in", ""),
     ]

@@ -26,14 +26,12 @@ const two_facilities: Sql = """
 
 // Postgres's codes for a broken constraint begin with 23. Any other failure fails the test.
 fn is_saved(statement: Sql) -> Bool {
-  with db.Pool = db.new_pool(), db.Db = test_db.of_scene() {
-    changed = db.execute(db.unchecked(statement)) catch e {
-      expect e.code.starts_with("23")
-      return false
-    }
-
-    changed > 0
+  changed = scenes.run_sql(statement) catch e {
+    expect e.code.starts_with("23")
+    return false
   }
+
+  changed > 0
 }
 
 const opening_sides: [Literal] = [
@@ -157,7 +155,7 @@ test "a hold that expired before dates could be changed can come back" {
     Migrations.steps[..10],
     inserts: [two_facilities, add_hold("a"), expired],
     () => {
-      moved = scenes.with_token("cy", token).put("/hold/until", hold_scenes.date_in(24h))
+      moved = hold_scenes.move(scenes.with_token("cy", token), 24h)
       expect moved.text_at("status") == "held"
     },
   )

@@ -2,17 +2,14 @@
 import keys
 import server/scenarios { Reply, TestClient, kill, move_clock, start, wait }
 import ./hold_scenes {
-  Ask, crates, customer_of, date_in, expired_hold, hold, layout, list_of, offered, refusal, unit_a,
-  unit_b, visitor, with_two_units,
+  Ask, customer_of, date_in, expired_hold, hold, move, offered, unit_a, unit_b, with_two_units,
 }
-import ./scenes
+import ./samples { crates }
+import ./scenes { hatch, refusal, visitor, with_key }
+import ./search_scenes { layout, list_of, search_for }
 
 with scenarios
 with Keys, keys.KeyChecks = scenes.test_keys()
-
-fn move(customer: TestClient, time: Duration) -> Reply {
-  customer.put("/hold/until", date_in(time))
-}
 
 // The hold as it was made, without its token, and with the date that `moved` shows.
 fn with_new_date(made: Reply, moved: Reply) -> Text {
@@ -113,11 +110,9 @@ test "only a hold's token changes its date, and that isn't a search" {
     }
 
     for _ in 0..3 { expect move(cy, 48h).status() == 200 }
-    for _ in 1..60 {
-      expect cy.post("/search", list_of(crates(5))).status() == 200
-    }
+    for _ in 1..60 { expect search_for(crates(5), cy).status() == 200 }
 
-    expect cy.post("/search", list_of(crates(5))).status() == 429
+    expect search_for(crates(5), cy).status() == 429
     expect move(cy, 72h).status() == 200
   })
 }
@@ -139,9 +134,9 @@ test "a hold can't be kept on once its address has made a fifth in its place" {
 test "a late retry doesn't bring back an older date" {
   with_two_units(_ => {
     cy = hold(unit_a)
-    (retrying, older) = (cy.with_header("idempotency-key", "k"), date_in(1h))
+    (retrying, older) = (with_key(cy, "k"), date_in(1h))
     expect retrying.put("/hold/until", older).status() == 200
-    newer = move(hold_scenes.with_key(cy, "l"), 72h)
+    newer = move(with_key(cy, "l"), 72h)
 
     // It's the same once the older date has passed.
     for _ in 0..2 {
@@ -201,7 +196,7 @@ test "a hold doesn't come back while the address that made it has five others" {
     others = List.filled_by(5, at => hold(at + 2))
 
     cy = customer_of(made)
-    away = visitor("192.0.2.2").with_header("authorization", "Bearer {made.text_at("token")}")
+    away = customer_of(made, "192.0.2.2")
     for client in [cy, away] { expect refusal(move(client, 24h)) == "429 too_many_holds" }
     expect move(cy, -1m).status() == 400 and cy.get("/hold").text_at("status") == "expired"
     expect move(others[0], 48h).status() == 200
@@ -262,11 +257,11 @@ test "a hold doesn't come back unless its things still get in and its own layout
     ("PATCH", "/units/1", `{"size":{"height":95}}`),
     ("PATCH", "/units/1", `{"door":{"height":47}}`),
     ("PATCH", "/units/1", `{"way":[1,2]}`),
-    ("PUT", "/openings/1", `{"kind":"door","name":"Hatch","width":29,"height":80}`),
+    ("PUT", "/openings/1", hatch()),
   )
 
   with_two_units(ann => {
-    _ = scenes.add_opening(ann, 1, `{"kind":"door","name":"Hatch","width":29,"height":80}`)
+    _ = scenes.add_opening(ann, 1, hatch())
     cy = expired_hold(unit_a)
     before = cy.get("/hold").body
     expect ann.new_request(method, path, body).send().status() == 200

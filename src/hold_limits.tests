@@ -1,16 +1,13 @@
 // How much one address can make the database keep.
-import json
 import keys
 import random
 import tasks
-import server/db
 import server/scenarios { kill, move_clock, start, wait }
 import server/test_db
-import ./hold_scenes {
-  Ask, customer_of, date_in, hold, large_list, layout, list_of, refusal, unit_a, unit_b, visitor,
-  with_key, with_two_units,
-}
-import ./scenes
+import ./hold_scenes { Ask, customer_of, date_in, hold, move, unit_a, unit_b, with_two_units }
+import ./samples { crates, large_list }
+import ./scenes { race, refusal, run_sql, visitor, with_key }
+import ./search_scenes { layout, list_of, search_for }
 
 with scenarios
 with Keys, keys.KeyChecks = scenes.test_keys()
@@ -33,22 +30,22 @@ test "an address changes dates 60 times a minute, and 2 KB at most is kept for e
     made = Ask { ..Ask(unit_a), items: large_list() }.send()
     (cy, before) = (customer_of(made), bytes_kept())
     for n in 1..=60 {
-      expect with_key(cy, "date {n}").put("/hold/until", date_in(1h * n)).status() == 200
+      expect move(with_key(cy, "date {n}"), 1h * n).status() == 200
     }
 
     expect bytes_kept() - before <= 120_000
     (shown, kept) = (cy.get("/hold").text_at("until"), bytes_kept())
     for n in 61..=100 {
-      expect with_key(cy, "date {n}").put("/hold/until", date_in(1h * n)).status() == 429
+      expect move(with_key(cy, "date {n}"), 1h * n).status() == 429
     }
 
     expect cy.get("/hold").text_at("until") == shown and bytes_kept() == kept
-    expect cy.post("/search", list_of(hold_scenes.crates(1))).status() == 200
-    away = visitor("192.0.2.2").with_header("authorization", "Bearer {made.text_at("token")}")
-    expect away.put("/hold/until", date_in(1h)).status() == 200
+    expect search_for(crates(1), cy).status() == 200
+    away = customer_of(made, "192.0.2.2")
+    expect move(away, 1h).status() == 200
 
     wait(1m)
-    expect cy.put("/hold/until", date_in(2h)).status() == 200
+    expect move(cy, 2h).status() == 200
   })
 }
 
@@ -151,7 +148,7 @@ test "a hold is refused just when its address has made 100 in the last 24 hours"
         if rng.below(4) == 0 {
           move_clock(10s + 1s)
           if rng.below(2) == 0 { continue }
-          expect cy.put("/hold/until", date_in(10s)).status() == 200
+          expect move(cy, 10s).status() == 200
         }
 
         expect cy.post("/hold/cancel", "").status() == 200
@@ -171,9 +168,7 @@ test "an address that has made 98 holds and asks for four at once gets two" {
     hold_scenes.add_units_up_to(ann, 4)
     expect hold(unit_a).post("/hold/cancel", "").status() == 200
     copy_the_cancelled_hold(97)
-    calls =
-      List.filled_by(4, at => visitor().new_request("POST", "/holds", json.encode(Ask(at + 1))))
-    statuses = simulate(only: [], () => tasks.map(calls, call => call.send().status()))
+    statuses = race(List.filled_by(4, at => Ask(at + 1).request()))
     expect statuses.sorted() == [201, 201, 429, 429]
   })
 }
@@ -184,20 +179,18 @@ test "an address that has made 100 holds can still bring one back, and change it
     expect hold(unit_b).post("/hold/cancel", "").status() == 200
     copy_the_cancelled_hold(98)
     move_clock(1h)
-    expect cy.put("/hold/until", date_in(1h)).text_at("status") == "held"
-    expect cy.put("/hold/items", list_of(hold_scenes.crates(1))).status() == 200
+    expect move(cy, 1h).text_at("status") == "held"
+    expect cy.put("/hold/items", list_of(crates(1))).status() == 200
     expect refusal(Ask(unit_b).send()) == "429 too_many_holds"
   })
 }
 
 fn copy_the_cancelled_hold(times: Int) {
-  with db.Pool = db.new_pool(), db.Db = test_db.of_scene() {
-    _ = db.execute(db.unchecked("""
-      insert into hold (facility_id, unit_id, token_hash, address, status,
-        monthly_cents, name, contact, until, items, layout)
-      select facility_id, unit_id, int8send(n), address, status,
-        monthly_cents, name, contact, until, items, layout
-      from hold, generate_series(1, {times}) n where status = 'cancelled'
-      """))
-  }
+  _ = run_sql("""
+    insert into hold (facility_id, unit_id, token_hash, address, status,
+      monthly_cents, name, contact, until, items, layout)
+    select facility_id, unit_id, int8send(n), address, status,
+      monthly_cents, name, contact, until, items, layout
+    from hold, generate_series(1, {times}) n where status = 'cancelled'
+    """)
 }

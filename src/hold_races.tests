@@ -1,29 +1,21 @@
 // Requests that are sent at once, each tried in many orders.
-import json
 import keys
 import tasks
 import server/scenarios { Call, TestClient, move_clock, set_peer, wait }
 import ./hold_scenes {
-  Ask, crates, expired_hold, hold, layout, list_of, unit_a, unit_b, visitor, with_two_units,
+  Ask, customer_of, expired_hold, hold, moving, unit_a, unit_b, with_two_units,
 }
-import ./samples { item, size }
-import ./scenes
+import ./samples { crates, item, size }
+import ./scenes { hatch, lift, race, visitor }
+import ./search_scenes { layout, list_of }
 
 with scenarios
 with Keys, keys.KeyChecks = scenes.test_keys()
 
-fn race(calls: [Call]) -> List<Int> {
-  simulate(only: [], () => tasks.map(calls, call => call.send().status()))
-}
-
-fn holding(unit_id: Int, address: Str = hold_scenes.home) -> Call {
-  visitor(address).new_request("POST", "/holds", json.encode(Ask(unit_id)))
-}
-
 test "of twenty customers who ask for a unit at once, one gets it" {
   set_time_limit(120s)
   with_two_units(ann => {
-    statuses = race(List.filled_by(20, at => holding(unit_a, "192.0.2.{at + 1}")))
+    statuses = race(List.filled_by(20, at => Ask(unit_a).request(visitor("192.0.2.{at + 1}"))))
     expect statuses.sorted() == [201] + List.filled(19, 404)
     expect ann.get("/facilities/1/holds").int_at("items.size") == 1
   })
@@ -33,7 +25,7 @@ test "an address that asks for eight units at once gets five" {
   set_time_limit(120s)
   with_two_units(ann => {
     hold_scenes.add_units_up_to(ann, 8)
-    statuses = race(List.filled_by(8, at => holding(at + 1)))
+    statuses = race(List.filled_by(8, at => Ask(at + 1).request()))
     expect statuses.sorted() == List.filled(5, 201) + List.filled(3, 429)
   })
 }
@@ -63,11 +55,11 @@ test "a unit is either held, or else shrunk, let, deleted or cut off" {
     ("PATCH", "/units/2", `{"size":{"width":29},"door":{"width":29}}`, 200, 409),
     ("PATCH", "/units/2", `{"vacant":false}`, 200, 404),
     ("DELETE", "/units/2", "", 204, 404),
-    ("PUT", "/openings/1", `{"kind":"door","name":"Hatch","width":29,"height":80}`, 200, 409),
+    ("PUT", "/openings/1", hatch(), 200, 409),
   )
 
   with_two_units(ann => {
-    statuses = overlap(holding(unit_b), ann.new_request(method, path, body))
+    statuses = overlap(Ask(unit_b).request(), ann.new_request(method, path, body))
     expect statuses == (201, 409) or statuses == (refused, changed)
   })
 }
@@ -76,7 +68,7 @@ test "a unit that's remeasured while it's being packed is packed again" {
   set_time_limit(120s)
   with_two_units(ann => {
     narrowing = ann.new_request("PATCH", "/units/1", `{"size":{"width":59}}`)
-    statuses = overlap(holding(unit_a), narrowing)
+    statuses = overlap(Ask(unit_a).request(), narrowing)
     unit = ann.get("/units/1")
     (width, held) = (unit.int_at("size.width"), ann.get("/holds/{unit.int_at("hold_id")}"))
     expect statuses == (201, if width == 59 { 200 } else { 409 })
@@ -105,7 +97,7 @@ test "a list is either replaced, or else its way is narrowed for the old one" {
   is_manager_first = each(false, true)
   with_two_units(ann => {
     widening = hold(unit_a).new_request("PUT", "/hold/items", list_of([item(size(40, 40, 40))]))
-    narrowing = ann.new_request("PUT", "/openings/1", scenes.lift.replace("42", "30"))
+    narrowing = ann.new_request("PUT", "/openings/1", lift(door_width: 30))
     statuses = if is_manager_first {
       overlap(narrowing, widening)
     } else {
@@ -142,15 +134,11 @@ test "as a hold expires, either it's moved in or the next customer gets the unit
 
 // ## Changing a date
 
-fn moving(customer: TestClient) -> Call {
-  customer.new_request("PUT", "/hold/until", hold_scenes.date_in(48h))
-}
-
 // Holds A, and moves its date just before it expires, over a slow database. The rival's request is
 // sent at the old date, and so finds the hold expired unless the move has been saved.
 fn move_at_last_moment(rival: Call) -> (Int, Int) {
   until = Clock.now() + 10s
-  cy = hold_scenes.customer_of(Ask { ..Ask(unit_a), until }.send())
+  cy = customer_of(Ask { ..Ask(unit_a), until }.send())
   wait(until - Clock.now() - 20ms * each(0..15))
   set_peer("sql", :slow(10ms))
   tasks.all(
@@ -167,7 +155,7 @@ test "as a hold expires, either its date is moved or its address makes another f
   with_two_units(ann => {
     hold_scenes.add_units_up_to(ann, 6)
     for id in 2..=5 { _ = hold(id) }
-    statuses = move_at_last_moment(holding(6))
+    statuses = move_at_last_moment(Ask(6).request())
     expect statuses == (200, 429) or statuses == (429, 201)
     expect ann.get("/facilities/1/holds").int_at("items.size") == 5
   })
@@ -176,7 +164,7 @@ test "as a hold expires, either its date is moved or its address makes another f
 test "as a hold expires, either its date is moved or the next customer gets the unit" {
   set_time_limit(120s)
   with_two_units(_ => {
-    statuses = move_at_last_moment(holding(unit_a, "192.0.2.2"))
+    statuses = move_at_last_moment(Ask(unit_a).request(visitor("192.0.2.2")))
     expect statuses == (200, 404) or statuses == (409, 201)
   })
 }
@@ -187,7 +175,7 @@ test "an expired hold either comes back, or else its unit is shrunk, let, delete
     ("PATCH", "/units/1", `{"size":{"width":59}}`, 200),
     ("PATCH", "/units/1", `{"vacant":false}`, 200),
     ("DELETE", "/units/1", "", 204),
-    ("PUT", "/openings/1", `{"kind":"door","name":"Hatch","width":29,"height":80}`, 200),
+    ("PUT", "/openings/1", hatch(), 200),
   )
 
   with_two_units(ann => {
@@ -231,9 +219,9 @@ test "of two expired holds and a new customer who ask for a unit at once, one ge
   set_time_limit(120s)
   with_two_units(ann => {
     cy = expired_hold(unit_a)
-    di = hold_scenes.customer_of(Ask { ..Ask(unit_a), until: Clock.now() + 1h }.send())
+    di = customer_of(Ask { ..Ask(unit_a), until: Clock.now() + 1h }.send())
     move_clock(2h)
-    statuses = race([moving(cy), moving(di), holding(unit_a, "192.0.2.2")])
+    statuses = race([moving(cy), moving(di), Ask(unit_a).request(visitor("192.0.2.2"))])
     expect statuses is [200, 409, 404] | [409, 200, 404] | [409, 409, 201]
     expect ann.get("/facilities/1/holds").int_at("items.size") == 1
   })

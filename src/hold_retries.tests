@@ -5,10 +5,10 @@ import random
 import tasks
 import server/scenarios { Call, Reply, set_peer, wait }
 import server/test_db
-import ./hold_scenes {
-  Ask, crates, date_in, hold, layout, list_of, refusal, unit_a, visitor, with_key, with_two_units,
-}
-import ./scenes
+import ./hold_scenes { Ask, date_in, hold, unit_a, with_two_units }
+import ./samples { crates }
+import ./scenes { front_door, race_for_replies, refusal, visitor, with_key }
+import ./search_scenes { layout, list_of }
 
 with scenarios
 with Keys, keys.KeyChecks = scenes.test_keys()
@@ -46,10 +46,6 @@ fn retried(edit rng: random.Rng, call: Call) -> Reply {
 
 type FewSeeds = u8 where it < 4
 
-fn holding(ask: Ask, address: Str) -> Call {
-  with_key(visitor(address), "hold {ask.unit_id}").new_request("POST", "/holds", json.encode(ask))
-}
-
 fn is_held(unit_id: Int) -> Bool {
   not test_db.rows("select id from hold where unit_id = {unit_id}").is_empty()
 }
@@ -61,17 +57,17 @@ test "however the database fails, a retry is refused just if its hold was made" 
   with_two_units(ann => {
     hold_scenes.add_units_up_to(ann, 20)
     for id in 1..=20 {
-      (ask, home) = (Ask(id), "192.0.2.{id}")
+      (ask, at_home) = (Ask(id), with_key(visitor("192.0.2.{id}"), "hold {id}"))
+      away = with_key(visitor("198.51.100.{id}"), "hold {id}")
       for _ in 0..=rng.below(2) {
-        reply = send_and_drop(edit rng, holding(ask, home))
+        reply = send_and_drop(edit rng, ask.request(at_home))
         expect reply.status() >= 500 or is_held(id)
       }
 
       if is_held(id) {
-        expect refusal(holding(ask, home).send()) == "409 already_done"
+        expect refusal(ask.send(at_home)) == "409 already_done"
       } else {
-        expect holding(ask, if id % 2 == 0 { home } else { "198.51.100.{id}" }).send().status()
-          == 201
+        expect ask.send(if id % 2 == 0 { at_home } else { away }).status() == 201
       }
 
       expect test_db.rows("select status from hold where unit_id = {id}") == [["held"]]
@@ -88,7 +84,7 @@ test "however the database fails, a change that's retried is made, and isn't mad
     cy = hold(unit_a)
     var calls = List<Call>()
     for n in 1..=4 {
-      (date, door) = (date_in(24h * n), scenes.front_door.replace("48", "{50 + n}"))
+      (date, door) = (date_in(24h * n), front_door(width: 50 + n))
       round = [
         with_key(cy, "date {n}").new_request("PUT", "/hold/until", date),
         with_key(cy, "list {n}").new_request("PUT", "/hold/items", list_of(crates(n))),
@@ -114,8 +110,7 @@ test "however the database fails, a change that's retried is made, and isn't mad
 test "of three tries of a hold that are sent at once, one makes it, and the others are told so" {
   set_time_limit(120s)
   with_two_units(_ => {
-    calls = List.filled(3, holding(Ask(unit_a), hold_scenes.home))
-    replies = simulate(only: [], () => tasks.map(calls, call => call.send()))
+    replies = race_for_replies(List.filled(3, Ask(unit_a).request(with_key(visitor(), "k"))))
     expect replies.filter(reply => reply.status() != 201).map(refusal)
       == List.filled(2, "409 already_done")
   })

@@ -1,9 +1,7 @@
 import keys
 import server/scenarios { kill, start, wait }
-import ./hold_scenes {
-  Ask, customer_of, hold, offered, refusal, unit_a, unit_b, visitor, with_two_units,
-}
-import ./scenes { NewUnit }
+import ./hold_scenes { Ask, customer_of, hold, offered, unit_a, unit_b, with_two_units }
+import ./scenes { NewUnit, refusal, visitor, with_key }
 
 with scenarios
 with Keys, keys.KeyChecks = scenes.test_keys()
@@ -108,12 +106,12 @@ test "an expired hold can't touch the next one, which moves in, and both go with
 
 test "a hold's ending can be repeated with its key, until the unit is deleted" {
   with_two_units(ann => {
-    (cy, di) = (hold_scenes.with_key(hold(unit_a), "k"), hold(unit_b))
+    (cy, di) = (with_key(hold(unit_a), "k"), hold(unit_b))
     for _ in 0..2 {
       expect cy.post("/hold/cancel", "").text_at("status") == "cancelled"
     }
 
-    moving_in = hold_scenes.with_key(ann, "k").new_request("POST", "/holds/2/move_in", "")
+    moving_in = with_key(ann, "k").new_request("POST", "/holds/2/move_in", "")
     expect moving_in.send().status() == 200
     expect ann.patch("/units/2", `{"vacant":true}`).status() == 200
     expect moving_in.send().body == di.get("/hold").body and offered() == ["A", "B"]

@@ -1,23 +1,20 @@
 // The scene in which most tests of holds begin. Ann's facility has units A and B, behind an
 // elevator.
 import json { Json }
-import server/scenarios { Reply, TestClient, anonymous, move_clock }
-import server/test_db
-import ./database
-import ./items { Dimensions, Item, Quantity }
-import ./main
-import ./samples { item, size }
-import ./scenes { NewUnit }
+import server/scenarios { Call, Reply, TestClient, move_clock }
+import ./items { Item }
+import ./samples { crates }
+import ./scenes { NewUnit, home, lift, visitor }
+import ./search_scenes { search_for }
 
 pub const unit_a = 1
 pub const unit_b = 2
 
-// The server believes a client's x-forwarded-for.
 pub fn with_two_units(scene: fn(TestClient)) {
-  test_db.run(main.main, database.Migrations.steps, settings: ["STET_BEHIND_PROXY=http"], () => {
+  scenes.with_addresses(() => {
     ann = scenes.add_manager("ann")
     facility = scenes.add_facility(ann)
-    way = [scenes.add_opening(ann, facility, scenes.lift)]
+    way = [scenes.add_opening(ann, facility, lift())]
     _ = scenes.add_unit(ann, facility, NewUnit { label: "A", monthly_cents: 6_500, way })
     _ = scenes.add_unit(ann, facility, NewUnit { label: "B", monthly_cents: 8_900, way })
     scene(ann)
@@ -29,15 +26,6 @@ pub fn add_units_up_to(ann: TestClient, last: Int) {
   for id in 3..=last {
     _ = scenes.add_unit(ann, 1, NewUnit { label: "{id}", monthly_cents: 6_500 })
   }
-}
-
-pub fn crates(quantity: Quantity) -> List<Item> {
-  [item(size(30, 30, 48), quantity, upright: true)]
-}
-
-// The list whose hold takes the most room to show.
-pub fn large_list() -> List<Item> {
-  List.filled(200, Item { ..item(size(2, 2, 2), 5), name: "📦".repeat(100) })
 }
 
 pub data Ask is Json {
@@ -55,22 +43,14 @@ pub fn Ask.new(unit_id: Int) -> Ask {
   Ask { unit_id, items: crates(5), monthly_cents, until: Clock.now() + 24h }
 }
 
-pub const home: Str = "192.0.2.1"
-
-pub fn visitor(address: Str = home) -> TestClient {
-  anonymous().with_header("x-forwarded-for", address)
+pub fn Ask.request(self, client: TestClient = visitor()) -> Call {
+  client.new_request("POST", "/holds", json.encode(self))
 }
 
-pub fn Ask.send(self, client: TestClient = visitor()) -> Reply {
-  client.post("/holds", json.encode(self))
-}
+pub fn Ask.send(self, client: TestClient = visitor()) -> Reply { @request(client).send() }
 
-pub fn customer_of(made: Reply) -> TestClient {
-  visitor().with_header("authorization", "Bearer {made.text_at("token")}")
-}
-
-pub fn with_key(client: TestClient, key: Str) -> TestClient {
-  client.with_header("idempotency-key", key)
+pub fn customer_of(made: Reply, address: Str = home) -> TestClient {
+  visitor(address).with_header("authorization", "Bearer {made.text_at("token")}")
 }
 
 // Returns the hold's customer.
@@ -83,19 +63,17 @@ pub fn expired_hold(unit_id: Int) -> TestClient {
   customer
 }
 
-pub fn list_of(belongings: [Item]) -> Text { json.object().put("items", belongings).finish() }
-
 // The body that moves a hold to this long from now.
 pub fn date_in(time: Duration) -> Text { json.object().put("until", Clock.now() + time).finish() }
 
-// The labels of the units that a search for five crates offers.
-pub fn offered() -> List<Text> {
-  found = visitor().post("/search", list_of(crates(5)))
-  List.filled_by(found.int_at("fits.size"), at => found.text_at("fits.{at}.unit.label"))
+pub fn moving(customer: TestClient, time: Duration = 48h) -> Call {
+  customer.new_request("PUT", "/hold/until", date_in(time))
 }
 
-pub fn refusal(reply: Reply) -> Text { "{reply.status()} {reply.text_at("code")}" }
+pub fn move(customer: TestClient, time: Duration) -> Reply { moving(customer, time).send() }
 
-pub data Piece is Json { item: Size, name: Text, x: Size, y: Size, z: Size, size: Dimensions }
-
-pub fn layout(shown: Reply) -> List<Piece> { json.decode<List<Piece>>(shown.json_at("layout")) }
+// The labels of the units that a search for five crates offers.
+pub fn offered() -> List<Text> {
+  found = search_for(crates(5))
+  List.filled_by(found.int_at("fits.size"), at => found.text_at("fits.{at}.unit.label"))
+}

@@ -1,17 +1,16 @@
 import keys
 import server/scenarios { kill, start, wait }
-import ./hold_scenes {
-  Ask, crates, hold, layout, list_of, offered, refusal, unit_a, unit_b, visitor, with_two_units,
-}
-import ./samples { item, size }
-import ./scenes
+import ./hold_scenes { Ask, customer_of, hold, offered, unit_a, unit_b, with_two_units }
+import ./samples { crates, item, size }
+import ./scenes { refusal, visitor, with_key }
+import ./search_scenes { layout, list_of, search_for }
 
 with scenarios
 with Keys, keys.KeyChecks = scenes.test_keys()
 
 test "a hold has the search's unit, and its layout in order for carrying in" {
   with_two_units(_ => {
-    found = visitor().post("/search", list_of(crates(5)))
+    found = search_for(crates(5))
     held = Ask { ..Ask(unit_a), until: Moment.from_seconds(1_803_920_400) }.send()
     expect held.status() == 201 and held.text_at("token").size >= 32
     expect held.body.starts_with(
@@ -33,7 +32,7 @@ test "a held unit is as good as let to everyone but its manager, until the hold 
     start([])
 
     expect offered() == ["B"]
-    expect visitor().post("/search", list_of(crates(5))).int_at("miss_count") == 0
+    expect search_for(crates(5)).int_at("miss_count") == 0
     expect ann.get("/units/1").body.ends_with(`"vacant":true,"hold_id":1}`)
     expect ann.get("/facilities/1/units").json_at("items.0") == ann.get("/units/1").body
 
@@ -65,8 +64,7 @@ test "a hold needs the unit's price, a list that fits, and a time in the next 14
     expect refusal(stuck) == "409 does_not_fit"
     expect stuck.text_at("defeated_by.0.reason") == "opening"
     expect stuck.text_at("defeated_by.0.opening.name") == "Lift"
-    expect stuck.json_at("defeated_by")
-      == visitor().post("/search", list_of(sofa)).json_at("misses.0.defeated_by")
+    expect stuck.json_at("defeated_by") == search_for(sofa).json_at("misses.0.defeated_by")
 
     for (field, bad) in [
       ("until", Ask { ..usual, until: Clock.now() - 1m }),
@@ -111,7 +109,7 @@ test "an address has five live holds, even across a restart" {
 
 test "a retry makes no second hold, and isn't shown the token" {
   with_two_units(_ => {
-    (ask, retrying) = (Ask(unit_a), visitor().with_header("idempotency-key", "a long random key"))
+    (ask, retrying) = (Ask(unit_a), with_key(visitor(), "a long random key"))
     token = ask.send(retrying).text_at("token")
     expect refusal(ask.send(retrying)) == "409 already_done"
     expect scenarios.count_writes_containing(token) == 0
@@ -146,9 +144,9 @@ test "a list is only replaced by one that the unit takes as it's now measured" {
 test "a late retry doesn't bring back an older list" {
   with_two_units(_ => {
     cy = hold(unit_a)
-    retrying = cy.with_header("idempotency-key", "k")
+    retrying = with_key(cy, "k")
     expect layout(retrying.put("/hold/items", list_of(crates(2)))).size == 2
-    newer = hold_scenes.with_key(cy, "l").put("/hold/items", list_of(crates(3)))
+    newer = with_key(cy, "l").put("/hold/items", list_of(crates(3)))
     repeat = retrying.put("/hold/items", list_of(crates(2)))
     expect repeat.status() == 200 and repeat.body == newer.body
     expect layout(cy.get("/hold")).size == 3
@@ -163,8 +161,7 @@ test "a late retry doesn't bring back an older list" {
 test "searches, holds and new lists share an address's 60 a minute" {
   (address, other) = each(("192.0.2.7", "192.0.2.8"), ("2001:db8:1::1", "2001:db8:2::1"))
   with_two_units(_ => {
-    token = Ask(unit_a).send(visitor(address)).text_at("token")
-    cy = visitor(address).with_header("authorization", "Bearer {token}")
+    cy = customer_of(Ask(unit_a).send(visitor(address)), address)
     list = list_of(crates(1))
     for _ in 0..19 { expect Ask(99).send(cy).status() == 404 }
     for _ in 0..20 { expect cy.put("/hold/items", list).status() == 200 }

@@ -1,11 +1,11 @@
 // A customer lists like boxes on several lines, as by room.
-import json
 import keys
 import server/scenarios
-import ./hold_scenes { Ask, Piece, customer_of, list_of, refusal, unit_a, visitor }
+import ./hold_scenes { Ask, customer_of, unit_a }
 import ./items { Item, Quantity }
 import ./samples { item, size }
-import ./scenes { NewUnit }
+import ./scenes { NewUnit, refusal }
+import ./search_scenes { Piece, layout, list_of, search_for }
 
 with scenarios
 with Keys, keys.KeyChecks = scenes.test_keys()
@@ -34,8 +34,7 @@ fn by_room(kitchen: Quantity, bedroom: Quantity) -> List<Item> {
   [boxes("kitchen", kitchen), boxes("bedroom", bedroom)]
 }
 
-fn expect_own_lines(layout: Str, belongings: [Item]) {
-  pieces = json.decode<List<Piece>>(layout)
+fn expect_own_lines(pieces: [Piece], belongings: [Item]) {
   expect pieces.size == belongings.sum(listed => listed.quantity)
   for at, listed in belongings {
     expect pieces.count(piece => piece.item == at and piece.name == listed.name) == listed.quantity
@@ -55,12 +54,12 @@ test "boxes on several lines are offered the unit that holds them on one" {
 
   with_small_and_large_unit(() => {
     for belongings in lists {
-      found = visitor().post("/search", list_of(belongings))
+      found = search_for(belongings)
       expect found.text_at("fits.0.unit.label") == "A" and found.text_at("fits.1.unit.label") == "B"
-      expect_own_lines(found.json_at("fits.0.layout"), belongings)
+      expect_own_lines(layout(found, "fits.0.layout"), belongings)
     }
 
-    crowded = visitor().post("/search", list_of(by_room(13, 12)))
+    crowded = search_for(by_room(13, 12))
     expect crowded.int_at("fits.size") == 1 and crowded.text_at("fits.0.unit.label") == "B"
     expect crowded.json_at("misses.0.defeated_by")
       == `[{"item":1,"name":"bedroom box","pieces":1,"reason":"no_room"}]`
@@ -74,7 +73,7 @@ test "a hold takes boxes on one line or two, unless they're marked differently" 
     cy = customer_of(made)
     expect cy.put("/hold/items", list_of([boxes("kitchen", 24)])).status() == 200
     split = cy.put("/hold/items", list_of(by_room(12, 12)))
-    expect_own_lines(split.json_at("layout"), by_room(12, 12))
+    expect_own_lines(layout(split), by_room(12, 12))
 
     fragile = Item { ..boxes("bedroom", 12), strength: :fragile }
     refused = cy.put("/hold/items", list_of([boxes("kitchen", 12), fragile]))

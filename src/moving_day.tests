@@ -6,6 +6,7 @@ import ./items { Dimensions, Inches, Item }
 import ./openings { Door }
 import ./samples { item, size }
 import ./scenes { NewUnit, with_server }
+import ./search_scenes { layout }
 
 with scenarios
 with Keys, keys.KeyChecks = scenes.test_keys()
@@ -23,15 +24,9 @@ fn ask(
   anonymous().post("/search", json.object().put("items", belongings).put("city", city).finish())
 }
 
-data Piece is Json { item: Int, z: Int, size: Dimensions }
-
-// This is empty if the unit is a miss.
-fn layout(reply: Reply) -> List<Piece> {
-  if reply.int_at("fits.size") == 0 { return [] }
-  json.decode<List<Piece>>(reply.json_at("fits.0.layout"))
+fn shown(reply: Reply) -> List<Dimensions> {
+  layout(reply, "fits.0.layout").map(piece => piece.size)
 }
-
-fn shown(reply: Reply) -> List<Dimensions> { layout(reply).map(piece => piece.size) }
 
 data Defeat is Json { item: Int, pieces: Int, reason: Text }
 
@@ -112,8 +107,8 @@ test "a case goes on a chest that's left standing, though it isn't marked uprigh
     chest = item(size(48, 30, 30))
     display_case = item(size(48, 30, 20), upright: true, strength: :fragile)
     for door_width in [48, 36] {
-      pieces = layout(ask([chest, display_case], size(48, 48, 96), door_width))
-      expect pieces.map(piece => (piece.item, piece.z, Int(piece.size.height)))
+      pieces = layout(ask([chest, display_case], size(48, 48, 96), door_width), "fits.0.layout")
+      expect pieces.map(piece => (Int(piece.item), Int(piece.z), Int(piece.size.height)))
         == [(0, 0, 30), (1, 30, 20)]
     }
   })

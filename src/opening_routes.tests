@@ -12,29 +12,29 @@ test "doors and elevators read back as they were recorded or replaced" {
   with_server(() => {
     ann = scenes.add_manager("ann")
     (facility, annex) = (scenes.add_facility(ann), scenes.add_facility(ann))
-    _ = scenes.add_opening(ann, annex, lift)
-    id = scenes.add_opening(ann, facility, lift)
-    expect ann.get("/facilities/{facility}/openings").json_at("items") == "[{with_id(id, lift)}]"
-    expect ann.put("/openings/{id}", front_door).body == with_id(id, front_door)
+    _ = scenes.add_opening(ann, annex, lift())
+    id = scenes.add_opening(ann, facility, lift())
+    expect ann.get("/facilities/{facility}/openings").json_at("items") == "[{with_id(id, lift())}]"
+    expect ann.put("/openings/{id}", front_door()).body == with_id(id, front_door())
 
     expect ann.delete("/facilities/{facility}").status() == 409
     expect ann.delete("/openings/{id}").status() == 204
-    expect ann.put("/openings/{id}", front_door).status() == 404
+    expect ann.put("/openings/{id}", front_door()).status() == 404
   })
 }
 
 test "an opening needs a facility, and all of its measurements in whole inches" {
   with_server(() => {
     ann = scenes.add_manager("ann")
-    expect ann.post("/facilities/1/openings", front_door).status() == 404
+    expect ann.post("/facilities/1/openings", front_door()).status() == 404
     facility = scenes.add_facility(ann)
     for body in [
-      front_door.replace("48", "0"),
-      front_door.replace("48", "47.5"),
-      front_door.replace("48", "10001"),
-      front_door.replace(`"door"`, `"elevator"`),
-      front_door.replace("84", `84,"cab":{"width":1,"depth":1,"height":1}`),
-      lift.replace(`"depth":72,`, ""),
+      front_door(width: 0),
+      front_door().replace(`"width":48`, `"width":47.5`),
+      front_door(width: 10_001),
+      front_door().replace(`"door"`, `"elevator"`),
+      front_door().replace(`"height":84`, `"height":84,"cab":{"width":1,"depth":1,"height":1}`),
+      lift().replace(`"depth":72,`, ""),
     ] {
       expect ann.post("/facilities/{facility}/openings", body).status() == 400
     }
@@ -49,7 +49,8 @@ test "of two requests for a facility's last opening, only one succeeds" {
     """
 
   scenes.with_rows([nearly_full], () => {
-    statuses = tasks.map_index(2, _ => scenes.admin().post("/facilities/1/openings", lift).status())
+    statuses =
+      tasks.map_index(2, _ => scenes.admin().post("/facilities/1/openings", lift()).status())
     expect statuses.sorted() == [201, 409]
   })
 }

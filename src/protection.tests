@@ -1,10 +1,9 @@
 import keys
 import server/scenarios { Reply, TestClient, move_clock }
-import ./hold_scenes {
-  Ask, customer_of, hold, layout, list_of, refusal, unit_a, unit_b, with_two_units,
-}
+import ./hold_scenes { Ask, customer_of, hold, unit_a, unit_b, with_two_units }
 import ./samples { item, size }
-import ./scenes
+import ./scenes { hatch, lift, refusal }
+import ./search_scenes { layout, list_of }
 
 with scenarios
 with Keys, keys.KeyChecks = scenes.test_keys()
@@ -15,7 +14,7 @@ fn hold_ids(refused: Reply) -> List<Int> {
 }
 
 fn narrow_lift(manager: TestClient, inches: Int) -> Reply {
-  manager.put("/openings/1", scenes.lift.replace("42", "{inches}"))
+  manager.put("/openings/1", lift(door_width: inches))
 }
 
 test "a held unit takes any change that leaves its layout and its customer's price alone" {
@@ -39,7 +38,7 @@ test "a held unit takes any change that leaves its layout and its customer's pri
 test "a held unit can't be let, deleted or made too small, and a refusal changes nothing" {
   with_two_units(ann => {
     cy = hold(unit_a)
-    _ = scenes.add_opening(ann, 1, `{"kind":"door","name":"Hatch","width":29,"height":80}`)
+    _ = scenes.add_opening(ann, 1, hatch())
     before = (ann.get("/units/1").body, cy.get("/hold").body)
     for patch in [
       `{"size":{"depth":59}}`,

@@ -23,3 +23,12 @@ pub fn elevator(width: Inches, height: Inches, cab: Dimensions) -> Opening {
 
 // Any piece that fits a unit goes through this, however it's turned.
 pub const open_front = Door { width: 10_000, height: 10_000 }
+
+pub fn crates(quantity: Quantity) -> List<Item> {
+  [item(size(30, 30, 48), quantity, upright: true)]
+}
+
+// The list that takes the most room to show.
+pub fn large_list() -> List<Item> {
+  List.filled(200, Item { ..item(size(2, 2, 2), 5), name: "📦".repeat(100) })
+}

@@ -32,7 +32,8 @@ test "a search gives the cheapest fits, and what defeated each cheaper unit" {
   with_server(() => {
     ann = add_manager("ann")
     facility = add_facility(ann)
-    upstairs = [add_opening(ann, facility, lift), add_opening(ann, facility, front_door)].reversed()
+    upstairs =
+      [add_opening(ann, facility, lift()), add_opening(ann, facility, front_door())].reversed()
     for unit in [
       NewUnit { label: "dear", monthly_cents: 900 },
       NewUnit { label: "best", monthly_cents: 500, way: [upstairs[0]] },
@@ -69,11 +70,11 @@ test "a search sees a corrected opening, and a unit that has been let" {
   with_server(() => {
     ann = add_manager("ann")
     facility = add_facility(ann)
-    elevator = add_opening(ann, facility, lift)
+    elevator = add_opening(ann, facility, lift())
     unit = add_unit(ann, facility, NewUnit { label: "A1", way: [elevator] })
     expect labels(ask([sofa]), "misses") == "A1"
 
-    expect ann.put("/openings/{elevator}", lift.replace("72", "84")).status() == 200
+    expect ann.put("/openings/{elevator}", lift(cab_depth: 84)).status() == 200
     expect labels(ask([sofa]), "fits") == "A1"
 
     expect ann.patch("/units/{unit}", `{"vacant":false}`).status() == 200
@@ -98,7 +99,8 @@ test "a search during a change never sees half of it" {
   with_server(() => {
     ann = add_manager("ann")
     facility = add_facility(ann)
-    unit = add_unit(ann, facility, NewUnit { label: "A1", way: [add_opening(ann, facility, lift)] })
+    unit =
+      add_unit(ann, facility, NewUnit { label: "A1", way: [add_opening(ann, facility, lift())] })
 
     // The sofa would only fit with the old depth and the new way.
     replies = tasks.map_index(5, i => {

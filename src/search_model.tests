@@ -6,6 +6,7 @@ import json { Json }
 import keys
 import sim
 import server/scenarios { Reply, TestClient, anonymous, move_clock }
+import ./hold_scenes
 import ./items { Dimensions, Item, Strength }
 import ./layout_checks
 import ./layouts { Block, Placement }
@@ -13,7 +14,7 @@ import ./openings { Door, Opening }
 import ./packing
 import ./samples { door, elevator, size }
 import ./scenes { NewUnit }
-import ./hold_scenes
+import ./search_scenes { Piece, list_of }
 
 with scenarios
 with Keys, keys.KeyChecks = scenes.test_keys()
@@ -30,7 +31,6 @@ data Search is Json {
 
 data Results is Json { fits: List<Fit>, misses: List<Miss>, miss_count: Int }
 data Fit is Json { unit: Unit, layout: List<Piece> }
-data Piece { item: Size, name: Text, x: Size, y: Size, z: Size, size: Dimensions }
 data Miss { unit: Unit, defeated_by: List<Defeat> }
 data Defeat is Json { item: Int, name: Text, pieces: Int, reason: Text, opening: Passage? = none }
 data Facility { id: Int, name: Text, address: Text, city: Text }
@@ -400,7 +400,7 @@ fn Site.change_hold(edit self, change: HoldChange) {
     }
     :replace_list => {
       belongings = any_search().items
-      reply = hold.customer.put("/hold/items", hold_scenes.list_of(belongings))
+      reply = hold.customer.put("/hold/items", list_of(belongings))
       layout = expect_held(reply, unit, belongings) else return
       @holds[id] = Hold { ..hold, items: belongings, layout }
     }
@@ -472,7 +472,7 @@ fn Site.change_date(edit self, among: List<Hold>) {
   if not @units.has(hold.unit_id) {
     expect reply.status() == 401
   } else if not is_live and @refusal_of_date(hold) is some(refusal) {
-    expect hold_scenes.refusal(reply) == refusal
+    expect scenes.refusal(reply) == refusal
   } else {
     expect reply.status() == 200
     @expired.retain(other => other.id != hold.id)

@@ -1,31 +1,20 @@
 // Customers share the server. Computing takes none of a scene's time, so these make a search slow
 // by making the database slow.
-import json
 import keys
 import sql
 import tasks
 import server/db
 import server/scenarios { Reply, anonymous, set_peer, wait }
 import server/test_db
-import ./database
-import ./hold_scenes { Ask, crates, list_of, refusal, unit_a, unit_b }
-import ./main
-import ./scenes
+import ./hold_scenes { Ask, unit_a, unit_b }
+import ./samples { crates, item, size }
+import ./scenes { refusal, visitor, with_addresses }
+import ./search_scenes { list_of, search_for }
 
 with scenarios
 with Keys, keys.KeyChecks = scenes.test_keys()
 
-// The server believes a client's x-forwarded-for.
-fn with_addresses(scene: fn()) {
-  test_db.run(main.main, database.Migrations.steps, settings: ["STET_BEHIND_PROXY=http"], scene)
-}
-
-const one_box: Str = `{"items":[{"name":"box","size":{"width":9,"depth":9,"height":9},`
-  + `"upright":false,"strength":"fragile"}]}`
-
-fn search_from(address: Str) -> Reply {
-  anonymous().with_header("x-forwarded-for", address).post("/search", one_box)
-}
+const one_box = [item(size(9, 9, 9), strength: :fragile)]
 
 data Answer { status: Int, after: Duration }
 
@@ -33,7 +22,7 @@ data Answer { status: Int, after: Duration }
 fn answers_for(addresses: [Text]) -> List<Answer> {
   started = Clock.monotonic()
   tasks.map(addresses, address => {
-    status = search_from(address).status()
+    status = search_for(one_box, visitor(address)).status()
     Answer { status, after: Clock.monotonic() - started }
   })
 }
@@ -47,7 +36,7 @@ test "an address runs two long searches at once, and other addresses don't wait 
     expect answers[..20].map(it => it.status).sorted() == List.filled(2, 200) + List.filled(18, 429)
     expect answers[20..].all(it => it.status == 200)
     expect answers.all(it => it.status == 200 or 10s <= it.after < 11s)
-    expect search_from(office).status() == 200
+    expect search_for(one_box, visitor(office)).status() == 200
   })
 }
 
@@ -61,10 +50,10 @@ test "a minute's worth of quick searches from one address are all answered" {
 test "a search that fails gives up its turn" {
   with_addresses(() => {
     set_peer("sql", :down)
-    for _ in 0..3 { expect search_from(office).status() == 503 }
+    for _ in 0..3 { expect search_for(one_box, visitor(office)).status() == 503 }
     set_peer("sql", :ok)
     wait(10s)
-    expect search_from(office).status() == 200
+    expect search_for(one_box, visitor(office)).status() == 200
   })
 }
 
@@ -86,8 +75,8 @@ test "holds and new lists wait for a turn as searches do, and take one up" {
   hold_scenes.with_two_units(_ => {
     cy = hold_scenes.hold(unit_a).with_timeout(2m)
     calls = [
-      cy.new_request("POST", "/search", one_box),
-      cy.new_request("POST", "/holds", json.encode(Ask(unit_b))),
+      cy.new_request("POST", "/search", list_of(one_box)),
+      Ask(unit_b).request(cy),
       cy.new_request("PUT", "/hold/items", list_of(crates(1))),
     ]
 

@@ -2,7 +2,8 @@ import keys
 import tasks
 import server/scenarios { kill, start }
 import ./scenes {
-  NewUnit, add_facility, add_manager, add_opening, front_door, lift, post_unit, with_server,
+  NewUnit, add_facility, add_manager, add_opening, front_door, lift, post_unit, race, with_key,
+  with_server,
 }
 
 with scenarios
@@ -12,7 +13,7 @@ test "a unit keeps its measurements and the order of its way, across a restart" 
   with_server(() => {
     ann = add_manager("ann")
     facility = add_facility(ann)
-    way = [add_opening(ann, facility, lift), add_opening(ann, facility, front_door)].reversed()
+    way = [add_opening(ann, facility, lift()), add_opening(ann, facility, front_door())].reversed()
     added = post_unit(ann, facility, NewUnit { label: "A1", way })
     expect added.body
       == `{"id":1,"facility_id":1,"label":"A1",`
@@ -33,7 +34,7 @@ test "a patch changes only what it names, and can't leave a door larger than its
   with_server(() => {
     ann = add_manager("ann")
     facility = add_facility(ann)
-    way = [add_opening(ann, facility, lift), add_opening(ann, facility, front_door)]
+    way = [add_opening(ann, facility, lift()), add_opening(ann, facility, front_door())]
     before = post_unit(ann, facility, NewUnit { label: "A1", way }).body
     for bad in [`{"size":{"width":47}}`, `{"monthly_cents":-1}`, `{"way":[9],"vacant":false}`] {
       expect ann.patch("/units/1", bad).status() == 400
@@ -48,7 +49,7 @@ test "a way stays inside its facility, and its openings can't be deleted" {
   with_server(() => {
     ann = add_manager("ann")
     (facility, annex) = (add_facility(ann), add_facility(ann))
-    unit = NewUnit { label: "A1", way: [add_opening(ann, facility, lift)] }
+    unit = NewUnit { label: "A1", way: [add_opening(ann, facility, lift())] }
     expect post_unit(ann, annex, unit).text_at("field") == "way"
 
     id = scenes.add_unit(ann, facility, unit)
@@ -73,8 +74,8 @@ test "a retry adds one whole unit, even if a reply is lost" {
   with_server(() => {
     ann = add_manager("ann")
     facility = add_facility(ann)
-    unit = NewUnit { label: "A1", way: [add_opening(ann, facility, lift)] }
-    retrying = ann.with_header("idempotency-key", "k")
+    unit = NewUnit { label: "A1", way: [add_opening(ann, facility, lift())] }
+    retrying = with_key(ann, "k")
     _ = simulate(only: [:lost_reply], () => post_unit(retrying, facility, unit))
     expect post_unit(retrying, facility, unit).status() == 201
 
@@ -87,7 +88,7 @@ test "another manager gets 404 for each record, even the admin, and changes noth
   with_server(() => {
     ann = add_manager("ann")
     facility = add_facility(ann)
-    _ = add_opening(ann, facility, lift)
+    _ = add_opening(ann, facility, lift())
     _ = scenes.add_unit(ann, facility, NewUnit { label: "A1" })
     paths = ["/facilities", "/facilities/1/openings", "/facilities/1/units"]
     before = paths.map(path => ann.get(path).body)
@@ -96,8 +97,8 @@ test "another manager gets 404 for each record, even the admin, and changes noth
         other.patch("/facilities/1", `{"city":"Reno"}`),
         other.delete("/facilities/1"),
         other.get("/facilities/1/openings"),
-        other.post("/facilities/1/openings", front_door),
-        other.put("/openings/1", front_door),
+        other.post("/facilities/1/openings", front_door()),
+        other.put("/openings/1", front_door()),
         other.delete("/openings/1"),
         other.get("/facilities/1/units"),
         post_unit(other, facility, NewUnit { label: "A1" }),
@@ -121,7 +122,7 @@ test "a way has at most 20 openings, and keeps a new order" {
   with_server(() => {
     ann = add_manager("ann")
     facility = add_facility(ann)
-    way = List.filled_by(21, _ => add_opening(ann, facility, lift))
+    way = List.filled_by(21, _ => add_opening(ann, facility, lift()))
     expect post_unit(ann, facility, NewUnit { label: "A1", way }).status() == 400
     expect post_unit(ann, facility, NewUnit { label: "A1", way: way[..20] }).status() == 201
     for new in ["[1,2]", "[2,1]"] {
@@ -137,12 +138,12 @@ test "an opening is either deleted or put on a way, when both are asked at once"
   with_server(() => {
     ann = add_manager("ann")
     facility = add_facility(ann)
-    _ = add_opening(ann, facility, lift)
+    _ = add_opening(ann, facility, lift())
     _ = scenes.add_unit(ann, facility, NewUnit { label: "A1" })
-    statuses = simulate(only: [], () => tasks.map_index(2, i => {
-      reply = if i == 0 { ann.patch("/units/1", `{"way":[1]}`) } else { ann.delete("/openings/1") }
-      reply.status()
-    }))
+    statuses = race([
+      ann.new_request("PATCH", "/units/1", `{"way":[1]}`),
+      ann.new_request("DELETE", "/openings/1", ""),
+    ])
 
     is_on_way = ann.get("/units/1").json_at("way") == "[1]"
     expect statuses == if is_on_way { [200, 409] } else { [400, 204] }

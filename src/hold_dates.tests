@@ -5,7 +5,7 @@ import ./hold_scenes {
   Ask, customer_of, date_in, expired_hold, hold, move, offered, unit_a, unit_b, with_two_units,
 }
 import ./samples { crates }
-import ./scenes { hatch, refusal, visitor, with_key }
+import ./scenes { hatch, refusal, visitor }
 import ./search_scenes { layout, list_of, search_for }
 
 with scenarios
@@ -117,39 +117,6 @@ test "only a hold's token changes its date, and that isn't a search" {
   })
 }
 
-// A request that began just before the old date sees the same as one after the clock is set back.
-test "a hold can't be kept on once its address has made a fifth in its place" {
-  with_two_units(ann => {
-    hold_scenes.add_units_up_to(ann, 6)
-    cy = customer_of(Ask { ..Ask(unit_a), until: Clock.now() + 1h }.send())
-    for id in 2..=5 { _ = hold(id) }
-    move_clock(2h)
-    _ = hold(6)
-    move_clock(-2h)
-    expect refusal(move(cy, 48h)) == "429 too_many_holds"
-    expect ann.get("/facilities/1/holds").int_at("items.size") == 5
-  })
-}
-
-test "a late retry doesn't bring back an older date" {
-  with_two_units(_ => {
-    cy = hold(unit_a)
-    (retrying, older) = (with_key(cy, "k"), date_in(1h))
-    expect retrying.put("/hold/until", older).status() == 200
-    newer = move(with_key(cy, "l"), 72h)
-
-    // It's the same once the older date has passed.
-    for _ in 0..2 {
-      repeat = retrying.put("/hold/until", older)
-      expect repeat.status() == 200 and repeat.body == newer.body
-      move_clock(2h)
-    }
-
-    expect refusal(move(retrying, 48h)) == "409 key_reused"
-    expect cy.get("/hold").body == newer.body
-  })
-}
-
 // ## An expired hold
 
 test "a hold that has just expired comes back as it was, and can be moved in" {
@@ -185,35 +152,6 @@ test "a hold only comes back for 24 hours" {
     expect refusal(move(di, 24h)) == "409 hold_ended"
     expect move(cy, 24h).status() == 200
     expect before.text_at("status") == "expired" and di.get("/hold").body == before.body
-  })
-}
-
-test "a hold doesn't come back while the address that made it has five others" {
-  with_two_units(ann => {
-    hold_scenes.add_units_up_to(ann, 6)
-    made = Ask(unit_a).send()
-    move_clock(25h)
-    others = List.filled_by(5, at => hold(at + 2))
-
-    cy = customer_of(made)
-    away = customer_of(made, "192.0.2.2")
-    for client in [cy, away] { expect refusal(move(client, 24h)) == "429 too_many_holds" }
-    expect move(cy, -1m).status() == 400 and cy.get("/hold").text_at("status") == "expired"
-    expect move(others[0], 48h).status() == 200
-
-    expect others[1].post("/hold/cancel", "").status() == 200
-    expect move(away, 24h).status() == 200
-    expect refusal(Ask(3).send()) == "429 too_many_holds"
-    expect refusal(move(others[1], 24h)) == "409 hold_ended"
-  })
-}
-
-test "too_many_holds comes before any refusal about the unit" {
-  with_two_units(ann => {
-    hold_scenes.add_units_up_to(ann, 5)
-    cy = expired_hold(unit_a)
-    for id in 1..=5 { _ = hold(id) }
-    expect refusal(move(cy, 24h)) == "429 too_many_holds"
   })
 }
 

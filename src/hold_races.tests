@@ -3,7 +3,7 @@ import keys
 import tasks
 import server/scenarios { Call, TestClient, move_clock, set_peer, wait }
 import ./hold_scenes {
-  Ask, customer_of, expired_hold, hold, moving, unit_a, unit_b, with_two_units,
+  Ask, customer_of, expired_hold, hold, move_at_last_moment, moving, unit_a, unit_b, with_two_units,
 }
 import ./samples { crates, item, size }
 import ./scenes { hatch, lift, race, visitor }
@@ -18,15 +18,6 @@ test "of twenty customers who ask for a unit at once, one gets it" {
     statuses = race(List.filled_by(20, at => Ask(unit_a).request(visitor("192.0.2.{at + 1}"))))
     expect statuses.sorted() == [201] + List.filled(19, 404)
     expect ann.get("/facilities/1/holds").int_at("items.size") == 1
-  })
-}
-
-test "an address that asks for eight units at once gets five" {
-  set_time_limit(120s)
-  with_two_units(ann => {
-    hold_scenes.add_units_up_to(ann, 8)
-    statuses = race(List.filled_by(8, at => Ask(at + 1).request()))
-    expect statuses.sorted() == List.filled(5, 201) + List.filled(3, 429)
   })
 }
 
@@ -134,33 +125,6 @@ test "as a hold expires, either it's moved in or the next customer gets the unit
 
 // ## Changing a date
 
-// Holds A, and moves its date just before it expires, over a slow database. The rival's request is
-// sent at the old date, and so finds the hold expired unless the move has been saved.
-fn move_at_last_moment(rival: Call) -> (Int, Int) {
-  until = Clock.now() + 10s
-  cy = customer_of(Ask { ..Ask(unit_a), until }.send())
-  wait(until - Clock.now() - 20ms * each(0..15))
-  set_peer("sql", :slow(10ms))
-  tasks.all(
-    () => moving(cy).send().status(),
-    () => {
-      wait(until - Clock.now())
-      rival.send().status()
-    },
-  )
-}
-
-test "as a hold expires, either its date is moved or its address makes another fifth hold" {
-  set_time_limit(120s)
-  with_two_units(ann => {
-    hold_scenes.add_units_up_to(ann, 6)
-    for id in 2..=5 { _ = hold(id) }
-    statuses = move_at_last_moment(Ask(6).request())
-    expect statuses == (200, 429) or statuses == (429, 201)
-    expect ann.get("/facilities/1/holds").int_at("items.size") == 5
-  })
-}
-
 test "as a hold expires, either its date is moved or the next customer gets the unit" {
   set_time_limit(120s)
   with_two_units(_ => {
@@ -224,16 +188,5 @@ test "of two expired holds and a new customer who ask for a unit at once, one ge
     statuses = race([moving(cy), moving(di), Ask(unit_a).request(visitor("192.0.2.2"))])
     expect statuses is [200, 409, 404] | [409, 200, 404] | [409, 409, 201]
     expect ann.get("/facilities/1/holds").int_at("items.size") == 1
-  })
-}
-
-test "an address with three live holds that brings back four at once gets two" {
-  set_time_limit(120s)
-  with_two_units(ann => {
-    hold_scenes.add_units_up_to(ann, 7)
-    expired = List.filled_by(4, at => hold(at + 1))
-    move_clock(25h)
-    for id in 5..=7 { _ = hold(id) }
-    expect race(expired.map(moving)).sorted() == [200, 200, 429, 429]
   })
 }

@@ -3,15 +3,90 @@ import json
 import keys
 import random
 import tasks
-import server/scenarios { Call, Reply, set_peer, wait }
+import server/scenarios { Call, Reply, move_clock, set_peer, wait }
 import server/test_db
-import ./hold_scenes { Ask, date_in, hold, unit_a, with_two_units }
+import ./hold_scenes { Ask, date_in, hold, move, offered, unit_a, unit_b, with_two_units }
 import ./samples { crates }
 import ./scenes { front_door, race_for_replies, refusal, visitor, with_key }
 import ./search_scenes { layout, list_of }
 
 with scenarios
 with Keys, keys.KeyChecks = scenes.test_keys()
+
+// ## With a healthy database
+
+test "a retry makes no second hold, and isn't shown the token" {
+  with_two_units(_ => {
+    (ask, retrying) = (Ask(unit_a), with_key(visitor(), "a long random key"))
+    token = ask.send(retrying).text_at("token")
+    expect refusal(ask.send(retrying)) == "409 already_done"
+    expect scenarios.count_writes_containing(token) == 0
+  })
+}
+
+test "a late retry doesn't bring back an older list" {
+  with_two_units(_ => {
+    cy = hold(unit_a)
+    retrying = with_key(cy, "k")
+    expect layout(retrying.put("/hold/items", list_of(crates(2)))).size == 2
+    newer = with_key(cy, "l").put("/hold/items", list_of(crates(3)))
+    repeat = retrying.put("/hold/items", list_of(crates(2)))
+    expect repeat.status() == 200 and repeat.body == newer.body
+    expect layout(cy.get("/hold")).size == 3
+    expect refusal(retrying.put("/hold/items", list_of(crates(1)))) == "409 key_reused"
+
+    // Nor is it refused as a new request would be.
+    cancelled = cy.post("/hold/cancel", "")
+    expect retrying.put("/hold/items", list_of(crates(2))).body == cancelled.body
+  })
+}
+
+test "a late retry doesn't bring back an older date" {
+  with_two_units(_ => {
+    cy = hold(unit_a)
+    (retrying, older) = (with_key(cy, "k"), date_in(1h))
+    expect retrying.put("/hold/until", older).status() == 200
+    newer = move(with_key(cy, "l"), 72h)
+
+    // It's the same once the older date has passed.
+    for _ in 0..2 {
+      repeat = retrying.put("/hold/until", older)
+      expect repeat.status() == 200 and repeat.body == newer.body
+      move_clock(2h)
+    }
+
+    expect refusal(move(retrying, 48h)) == "409 key_reused"
+    expect cy.get("/hold").body == newer.body
+  })
+}
+
+test "a hold's ending can be repeated with its key, until the unit is deleted" {
+  with_two_units(ann => {
+    (cy, di) = (with_key(hold(unit_a), "k"), hold(unit_b))
+    for _ in 0..2 {
+      expect cy.post("/hold/cancel", "").text_at("status") == "cancelled"
+    }
+
+    moving_in = with_key(ann, "k").new_request("POST", "/holds/2/move_in", "")
+    expect moving_in.send().status() == 200
+    expect ann.patch("/units/2", `{"vacant":true}`).status() == 200
+    expect moving_in.send().body == di.get("/hold").body and offered() == ["A", "B"]
+
+    expect ann.delete("/units/2").status() == 204
+    expect refusal(moving_in.send()) == "409 already_done"
+  })
+}
+
+test "of three tries of a hold that are sent at once, one makes it, and the others are told so" {
+  set_time_limit(120s)
+  with_two_units(_ => {
+    replies = race_for_replies(List.filled(3, Ask(unit_a).request(with_key(visitor(), "k"))))
+    expect replies.filter(reply => reply.status() != 201).map(refusal)
+      == List.filled(2, "409 already_done")
+  })
+}
+
+// ## With a failing one
 
 // Drops every connection to the database twice, at drawn steps of the request.
 fn send_and_drop(edit rng: random.Rng, call: Call) -> Reply {
@@ -104,14 +179,5 @@ test "however the database fails, a change that's retried is made, and isn't mad
     for call in calls.reversed() { expect call.send().status() == 200 }
     expect cy.get("/hold").body == cancelled.body
     expect ann.get("/facilities/1/openings").int_at("items.0.width") == 54
-  })
-}
-
-test "of three tries of a hold that are sent at once, one makes it, and the others are told so" {
-  set_time_limit(120s)
-  with_two_units(_ => {
-    replies = race_for_replies(List.filled(3, Ask(unit_a).request(with_key(visitor(), "k"))))
-    expect replies.filter(reply => reply.status() != 201).map(refusal)
-      == List.filled(2, "409 already_done")
   })
 }

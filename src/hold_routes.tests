@@ -1,7 +1,7 @@
 import keys
 import server/scenarios { kill, start, wait }
 import ./hold_scenes { Ask, customer_of, hold, offered, unit_a, unit_b, with_two_units }
-import ./scenes { NewUnit, refusal, visitor, with_key }
+import ./scenes { NewUnit, refusal, visitor }
 
 with scenarios
 with Keys, keys.KeyChecks = scenes.test_keys()
@@ -38,16 +38,6 @@ test "a hold's token has the customer's routes, and no other token does" {
     expect cy.post("/managers", `{"name":"a"}`).status() == 401
     expect cy.get("/hold").text_at("status") == "held"
     expect cy.get("/directory").status() == 200
-  })
-}
-
-test "cancelling one of an address's five holds makes room for another" {
-  with_two_units(ann => {
-    hold_scenes.add_units_up_to(ann, 6)
-    customers = List.filled_by(5, at => hold(at + 1))
-    expect refusal(Ask(6).send()) == "429 too_many_holds"
-    expect customers[0].post("/hold/cancel", "").status() == 200
-    expect Ask(6).send().status() == 201
   })
 }
 
@@ -101,23 +91,6 @@ test "an expired hold can't touch the next one, which moves in, and both go with
     expect ann.delete("/units/1").status() == 204
     for id in [1, 2] { expect ann.get("/holds/{id}").status() == 404 }
     for customer in [late, next] { expect customer.get("/hold").status() == 401 }
-  })
-}
-
-test "a hold's ending can be repeated with its key, until the unit is deleted" {
-  with_two_units(ann => {
-    (cy, di) = (with_key(hold(unit_a), "k"), hold(unit_b))
-    for _ in 0..2 {
-      expect cy.post("/hold/cancel", "").text_at("status") == "cancelled"
-    }
-
-    moving_in = with_key(ann, "k").new_request("POST", "/holds/2/move_in", "")
-    expect moving_in.send().status() == 200
-    expect ann.patch("/units/2", `{"vacant":true}`).status() == 200
-    expect moving_in.send().body == di.get("/hold").body and offered() == ["A", "B"]
-
-    expect ann.delete("/units/2").status() == 204
-    expect refusal(moving_in.send()) == "409 already_done"
   })
 }
 

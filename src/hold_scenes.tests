@@ -1,7 +1,8 @@
 // The scene in which most tests of holds begin. Ann's facility has units A and B, behind an
 // elevator.
 import json { Json }
-import server/scenarios { Call, Reply, TestClient, move_clock }
+import tasks
+import server/scenarios { Call, Reply, TestClient, move_clock, set_peer, wait }
 import ./items { Item }
 import ./samples { crates }
 import ./scenes { NewUnit, home, lift, visitor }
@@ -71,6 +72,22 @@ pub fn moving(customer: TestClient, time: Duration = 48h) -> Call {
 }
 
 pub fn move(customer: TestClient, time: Duration) -> Reply { moving(customer, time).send() }
+
+// Holds A, and moves its date just before it expires, over a slow database. The rival's request is
+// sent at the old date, and so finds the hold expired unless the move has been saved.
+pub fn move_at_last_moment(rival: Call) -> (Int, Int) {
+  until = Clock.now() + 10s
+  cy = customer_of(Ask { ..Ask(unit_a), until }.send())
+  wait(until - Clock.now() - 20ms * each(0..15))
+  set_peer("sql", :slow(10ms))
+  tasks.all(
+    () => moving(cy).send().status(),
+    () => {
+      wait(until - Clock.now())
+      rival.send().status()
+    },
+  )
+}
 
 // The labels of the units that a search for five crates offers.
 pub fn offered() -> List<Text> {

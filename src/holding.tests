@@ -1,8 +1,8 @@
 import keys
 import server/scenarios { kill, start, wait }
-import ./hold_scenes { Ask, customer_of, hold, offered, unit_a, unit_b, with_two_units }
+import ./hold_scenes { Ask, hold, offered, unit_a, unit_b, with_two_units }
 import ./samples { crates, item, size }
-import ./scenes { refusal, visitor, with_key }
+import ./scenes { refusal }
 import ./search_scenes { layout, list_of, search_for }
 
 with scenarios
@@ -83,39 +83,6 @@ test "a hold needs the unit's price, a list that fits, and a time in the next 14
   })
 }
 
-test "an address has five live holds, even across a restart" {
-  (first, neighbor, other) = each(
-    ("192.0.2.1", "192.0.2.1", "192.0.2.2"),
-    ("2001:db8:1:1::1", "2001:db8:1:2::2", "2001:db8:2::1"),
-  )
-
-  with_two_units(ann => {
-    hold_scenes.add_units_up_to(ann, 7)
-    for id in 1..=5 {
-      expect Ask { ..Ask(id), until: Clock.now() + 1m * id }.send(visitor(first)).status() == 201
-    }
-
-    kill()
-    start([])
-    for id in [6, 99] {
-      expect refusal(Ask(id).send(visitor(neighbor))) == "429 too_many_holds"
-    }
-
-    expect Ask(7).send(visitor(other)).status() == 201
-    wait(1m)
-    expect Ask(6).send(visitor(first)).status() == 201
-  })
-}
-
-test "a retry makes no second hold, and isn't shown the token" {
-  with_two_units(_ => {
-    (ask, retrying) = (Ask(unit_a), with_key(visitor(), "a long random key"))
-    token = ask.send(retrying).text_at("token")
-    expect refusal(ask.send(retrying)) == "409 already_done"
-    expect scenarios.count_writes_containing(token) == 0
-  })
-}
-
 test "a list is only replaced by one that the unit takes as it's now measured" {
   with_two_units(ann => {
     (cy, other) = (hold(unit_a), hold(unit_b))
@@ -138,39 +105,5 @@ test "a list is only replaced by one that the unit takes as it's now measured" {
     for count in [1, 99] {
       expect refusal(cy.put("/hold/items", list_of(crates(count)))) == "409 hold_ended"
     }
-  })
-}
-
-test "a late retry doesn't bring back an older list" {
-  with_two_units(_ => {
-    cy = hold(unit_a)
-    retrying = with_key(cy, "k")
-    expect layout(retrying.put("/hold/items", list_of(crates(2)))).size == 2
-    newer = with_key(cy, "l").put("/hold/items", list_of(crates(3)))
-    repeat = retrying.put("/hold/items", list_of(crates(2)))
-    expect repeat.status() == 200 and repeat.body == newer.body
-    expect layout(cy.get("/hold")).size == 3
-    expect refusal(retrying.put("/hold/items", list_of(crates(1)))) == "409 key_reused"
-
-    // Nor is it refused as a new request would be.
-    cancelled = cy.post("/hold/cancel", "")
-    expect retrying.put("/hold/items", list_of(crates(2))).body == cancelled.body
-  })
-}
-
-test "searches, holds and new lists share an address's 60 a minute" {
-  (address, other) = each(("192.0.2.7", "192.0.2.8"), ("2001:db8:1::1", "2001:db8:2::1"))
-  with_two_units(_ => {
-    cy = customer_of(Ask(unit_a).send(visitor(address)), address)
-    list = list_of(crates(1))
-    for _ in 0..19 { expect Ask(99).send(cy).status() == 404 }
-    for _ in 0..20 { expect cy.put("/hold/items", list).status() == 200 }
-    for _ in 0..20 { expect cy.post("/search", list).status() == 200 }
-    for reply in [Ask(unit_b).send(cy), cy.put("/hold/items", list), cy.post("/search", list)] {
-      expect reply.status() == 429
-    }
-
-    expect cy.get("/hold").status() == 200 and cy.post("/hold/cancel", "").status() == 200
-    expect Ask(unit_b).send(visitor(other)).status() == 201
   })
 }

@@ -1,7 +1,7 @@
 import keys
 import sql
 import tasks
-import server/scenarios { Reply, anonymous, wait }
+import server/scenarios { Reply, anonymous }
 import ./openings { Door }
 import ./samples { size }
 import ./scenes {
@@ -128,15 +128,6 @@ test "a list has to be measured, marked and within the limits" {
     expect ask([boxes.replace(":2\}", ":1000\}"), sofa]).status() == 400
     expect ask(List.filled(200, sofa)).status() == 200
     expect ask(List.filled(201, sofa)).status() == 400
-  })
-}
-
-test "one address gets 60 searches a minute" {
-  with_server(() => {
-    for _ in 0..60 { expect ask([sofa]).status() == 200 }
-    expect ask([sofa]).status() == 429
-    wait(2m)
-    expect ask([sofa]).status() == 200
   })
 }
 

@@ -1,20 +1,50 @@
-// Customers share the server. Computing takes none of a scene's time, so these make a search slow
-// by making the database slow.
+// Customers share the server, so each address has a limit on its searches.
 import keys
 import sql
 import tasks
 import server/db
-import server/scenarios { Reply, anonymous, set_peer, wait }
+import server/scenarios { set_peer, wait }
 import server/test_db
-import ./hold_scenes { Ask, unit_a, unit_b }
+import ./hold_scenes { Ask, customer_of, unit_a, unit_b, with_two_units }
 import ./samples { crates, item, size }
-import ./scenes { refusal, visitor, with_addresses }
+import ./scenes { refusal, visitor, with_addresses, with_server }
 import ./search_scenes { list_of, search_for }
 
 with scenarios
 with Keys, keys.KeyChecks = scenes.test_keys()
 
 const one_box = [item(size(9, 9, 9), strength: :fragile)]
+
+// ## 60 a minute
+
+test "one address gets 60 searches a minute" {
+  with_server(() => {
+    for _ in 0..60 { expect search_for(one_box).status() == 200 }
+    expect search_for(one_box).status() == 429
+    wait(2m)
+    expect search_for(one_box).status() == 200
+  })
+}
+
+test "searches, holds and new lists share an address's 60 a minute" {
+  (address, other) = each(("192.0.2.7", "192.0.2.8"), ("2001:db8:1::1", "2001:db8:2::1"))
+  with_two_units(_ => {
+    cy = customer_of(Ask(unit_a).send(visitor(address)), address)
+    list = list_of(crates(1))
+    for _ in 0..19 { expect Ask(99).send(cy).status() == 404 }
+    for _ in 0..20 { expect cy.put("/hold/items", list).status() == 200 }
+    for _ in 0..20 { expect cy.post("/search", list).status() == 200 }
+    for reply in [Ask(unit_b).send(cy), cy.put("/hold/items", list), cy.post("/search", list)] {
+      expect reply.status() == 429
+    }
+
+    expect cy.get("/hold").status() == 200 and cy.post("/hold/cancel", "").status() == 200
+    expect Ask(unit_b).send(visitor(other)).status() == 201
+  })
+}
+
+// ## Two at once
+// Computing takes none of a scene's time, so these make a search slow by making the database slow.
 
 data Answer { status: Int, after: Duration }
 
@@ -72,7 +102,7 @@ fn lock_units(seconds: Int) {
 }
 
 test "holds and new lists wait for a turn as searches do, and take one up" {
-  hold_scenes.with_two_units(_ => {
+  with_two_units(_ => {
     cy = hold_scenes.hold(unit_a).with_timeout(2m)
     calls = [
       cy.new_request("POST", "/search", list_of(one_box)),

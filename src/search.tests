@@ -3,10 +3,11 @@ import sql
 import tasks
 import server/scenarios { Reply, anonymous }
 import ./openings { Door }
-import ./samples { size }
+import ./samples { item, size }
 import ./scenes {
   NewUnit, add_facility, add_manager, add_opening, add_unit, front_door, lift, with_server,
 }
+import ./search_scenes { layout, search_one_unit }
 
 with scenarios
 with Keys, keys.KeyChecks = scenes.test_keys()
@@ -63,6 +64,21 @@ test "a search gives the cheapest fits, and what defeated each cheaper unit" {
     expect found.text_at("misses.2.defeated_by.0.reason") == "unit_door"
     expect found.text_at("misses.3.defeated_by.0.reason") == "no_room"
     expect labels(ask([boxes, sofa], `,"max_fits":1`), "fits") == "best"
+  })
+}
+
+test "a case goes on a chest that's left standing, though it isn't marked upright" {
+  with_server(() => {
+    chest = item(size(48, 30, 30))
+    display_case = item(size(48, 30, 20), upright: true, strength: :fragile)
+    for door_width in [48, 36] {
+      pieces = layout(
+        search_one_unit([chest, display_case], size(48, 48, 96), door_width),
+        "fits.0.layout",
+      )
+      expect pieces.map(piece => (Int(piece.item), Int(piece.z), Int(piece.size.height)))
+        == [(0, 0, 30), (1, 30, 20)]
+    }
   })
 }
 

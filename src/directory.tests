@@ -1,5 +1,5 @@
 import keys
-import server/scenarios { anonymous }
+import server/scenarios { Reply, anonymous }
 import ./scenes { add_facility, add_manager, with_server }
 
 with scenarios
@@ -16,5 +16,21 @@ test "anyone can list every manager's facilities, and pick a city in any case" {
 
     expect bo.patch("/facilities/{id}", `{"city":"TULSA"}`).status() == 200
     expect anonymous().get("/directory?city=Tulsa").int_at("items.size") == 2
+  })
+}
+
+fn ids(page: Reply) -> List<Int> {
+  List.filled_by(page.int_at("items.size"), at => page.int_at("items.{at}.id"))
+}
+
+test "a city's facilities come 100 at a time, by id" {
+  with_server(() => {
+    ann = add_manager("ann")
+    added = List.filled_by(101, _ => add_facility(ann, city: "Tulsa"))
+    first = anonymous().get("/directory?city=Tulsa")
+    expect ids(first) == added.sorted()[..100]
+
+    last = anonymous().get("/directory?city=Tulsa&after={first.text_at("next")}")
+    expect ids(last) == added[100..] and not last.contains(`"next"`)
   })
 }

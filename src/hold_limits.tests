@@ -6,10 +6,10 @@ import server/scenarios { kill, move_clock, start, wait }
 import server/test_db
 import ./hold_scenes {
   Ask, customer_of, date_in, expired_hold, hold, move, move_at_last_moment, moving, unit_a, unit_b,
-  with_two_units,
+  with_one_unit, with_two_units,
 }
 import ./samples { crates, large_list }
-import ./scenes { race, refusal, run_sql, visitor, with_key }
+import ./scenes { NewUnit, race, refusal, run_sql, visitor, with_key }
 import ./search_scenes { layout, list_of, search_for }
 
 with scenarios
@@ -158,6 +158,23 @@ test "an address makes 100 holds in 24 hours, even across a restart" {
   })
 }
 
+test "a deleted unit's holds stop counting toward the 100" {
+  set_time_limit(120s)
+  with_one_unit(ann => {
+    twin = scenes.post_unit(ann, 1, NewUnit { label: "a", monthly_cents: 6_500, way: [1] })
+    expect twin.status() == 201
+    for _ in 0..100 {
+      expect customer_of(Ask.for_a_box().send()).post("/hold/cancel", "").status() == 200
+      wait(30s)
+    }
+
+    on_twin = Ask.for_a_box(twin.int_at("id"))
+    expect refusal(on_twin.send()) == "429 too_many_holds"
+    expect ann.delete("/units/1").status() == 204
+    expect on_twin.send().status() == 201
+  })
+}
+
 type FewSeeds = u8 where it < 3
 
 test "a hold is refused just when its address has made 100 in the last 24 hours" (seed: FewSeeds) {
@@ -264,6 +281,19 @@ test "an address changes dates 60 times a minute, and 2 KB at most is kept for e
 
     wait(1m)
     expect move(cy, 2h).status() == 200
+  })
+}
+
+test "refused dates count toward the 60, which don't stop a hold from being read or cancelled" {
+  with_one_unit(_ => {
+    made = Ask.for_a_box().send()
+    (cy, started) = (customer_of(made), Clock.monotonic())
+    expect tasks.map_index(60, _ => move(cy, -1m).status()) == List.filled(60, 400)
+    expect move(cy, 48h).status() == 429 and Clock.monotonic() - started < 1s
+
+    shown = cy.get("/hold")
+    expect shown.status() == 200 and shown.text_at("until") == made.text_at("until")
+    expect cy.post("/hold/cancel", "").status() == 200
   })
 }
 

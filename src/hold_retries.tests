@@ -5,7 +5,9 @@ import random
 import tasks
 import server/scenarios { Call, Reply, move_clock, set_peer, wait }
 import server/test_db
-import ./hold_scenes { Ask, date_in, hold, move, offered, unit_a, unit_b, with_two_units }
+import ./hold_scenes {
+  Ask, customer_of, date_in, hold, move, offered, unit_a, unit_b, with_one_unit, with_two_units,
+}
 import ./samples { crates }
 import ./scenes { front_door, race_for_replies, refusal, visitor, with_key }
 import ./search_scenes { layout, list_of }
@@ -21,6 +23,30 @@ test "a retry makes no second hold, and isn't shown the token" {
     token = ask.send(retrying).text_at("token")
     expect refusal(ask.send(retrying)) == "409 already_done"
     expect scenarios.count_writes_containing(token) == 0
+  })
+}
+
+test "a hold's retry is unsure from another address, and already done even once it's cancelled" {
+  with_one_unit(ann => {
+    (ask, retrying) = (Ask.for_a_box(), with_key(visitor(), "k"))
+    made = ask.send(retrying)
+    expect made.status() == 201
+    expect refusal(ask.send(with_key(visitor("192.0.2.2"), "k"))) == "409 unsure"
+    expect refusal(ask.send(retrying)) == "409 already_done"
+
+    expect customer_of(made).post("/hold/cancel", "").status() == 200
+    expect refusal(ask.send(retrying)) == "409 already_done"
+    expect ann.get("/facilities/1/holds").int_at("items.size") == 0
+  })
+}
+
+test "a hold that was refused is tried afresh under the same key" {
+  with_one_unit(ann => {
+    call = Ask.for_a_box().request(with_key(visitor(), "k"))
+    expect ann.patch("/units/1", `{"monthly_cents":7000}`).status() == 200
+    expect refusal(call.send()) == "409 price_changed"
+    expect ann.patch("/units/1", `{"monthly_cents":6500}`).status() == 200
+    expect call.send().status() == 201
   })
 }
 

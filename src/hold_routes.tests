@@ -1,7 +1,11 @@
 import keys
 import server/scenarios { kill, start, wait }
-import ./hold_scenes { Ask, customer_of, hold, offered, unit_a, unit_b, with_two_units }
+import ./hold_scenes {
+  Ask, customer_of, hold, offered, unit_a, unit_b, with_one_unit, with_two_units,
+}
+import ./samples { boxes }
 import ./scenes { NewUnit, refusal, visitor }
+import ./search_scenes { search_for }
 
 with scenarios
 with Keys, keys.KeyChecks = scenes.test_keys()
@@ -91,6 +95,21 @@ test "an expired hold can't touch the next one, which moves in, and both go with
     expect ann.delete("/units/1").status() == 204
     for id in [1, 2] { expect ann.get("/holds/{id}").status() == 404 }
     for customer in [late, next] { expect customer.get("/hold").status() == 401 }
+  })
+}
+
+test "moving in leaves the hold and the unit each with its own price" {
+  with_one_unit(ann => {
+    expect Ask.for_a_box().send().status() == 201
+    expect ann.patch("/units/1", `{"monthly_cents":7000}`).status() == 200
+    moved = ann.post("/holds/1/move_in", "")
+    expect moved.text_at("status") == "moved_in" and moved.int_at("monthly_cents") == 6_500
+    expect ann.get("/units/1").body.ends_with(`"monthly_cents":7000,"vacant":false}`)
+
+    expect ann.patch("/units/1", `{"vacant":true}`).status() == 200
+    found = search_for([boxes("kitchen", 1)])
+    expect found.text_at("fits.0.unit.label") == "A"
+    expect found.int_at("fits.0.unit.monthly_cents") == 7_000
   })
 }
 

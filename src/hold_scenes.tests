@@ -1,16 +1,16 @@
-// The scene in which most tests of holds begin. Ann's facility has units A and B, behind an
-// elevator.
+// The scenes in which the tests of holds begin, and what a customer does in them.
 import json { Json }
 import tasks
 import server/scenarios { Call, Reply, TestClient, move_clock, set_peer, wait }
 import ./items { Item }
-import ./samples { crates }
-import ./scenes { NewUnit, home, lift, visitor }
+import ./samples { boxes, crates }
+import ./scenes { NewUnit, gate, home, lift, visitor }
 import ./search_scenes { search_for }
 
 pub const unit_a = 1
 pub const unit_b = 2
 
+// Ann's facility has units A and B, behind an elevator.
 pub fn with_two_units(scene: fn(TestClient)) {
   scenes.with_addresses(() => {
     ann = scenes.add_manager("ann")
@@ -18,6 +18,17 @@ pub fn with_two_units(scene: fn(TestClient)) {
     way = [scenes.add_opening(ann, facility, lift())]
     _ = scenes.add_unit(ann, facility, NewUnit { label: "A", monthly_cents: 6_500, way })
     _ = scenes.add_unit(ann, facility, NewUnit { label: "B", monthly_cents: 8_900, way })
+    scene(ann)
+  })
+}
+
+// Ann's facility has only unit A, behind a gate.
+pub fn with_one_unit(scene: fn(TestClient)) {
+  scenes.with_addresses(() => {
+    ann = scenes.add_manager("ann")
+    facility = scenes.add_facility(ann)
+    way = [scenes.add_opening(ann, facility, gate())]
+    _ = scenes.add_unit(ann, facility, NewUnit { label: "A", monthly_cents: 6_500, way })
     scene(ann)
   })
 }
@@ -42,6 +53,11 @@ pub data Ask is Json {
 pub fn Ask.new(unit_id: Int) -> Ask {
   monthly_cents = if unit_id == unit_b { 8_900 } else { 6_500 }
   Ask { unit_id, items: crates(5), monthly_cents, until: Clock.now() + 24h }
+}
+
+// One box until tomorrow, at A's price.
+pub fn Ask.for_a_box(unit_id: Int = unit_a) -> Ask {
+  Ask { ..Ask(unit_id), items: [boxes("kitchen", 1)], monthly_cents: 6_500 }
 }
 
 pub fn Ask.request(self, client: TestClient = visitor()) -> Call {

@@ -1,9 +1,9 @@
 // A customer lists like boxes on several lines, as by room.
 import keys
 import server/scenarios
-import ./hold_scenes { Ask, customer_of, unit_a }
+import ./hold_scenes { Ask, customer_of, unit_a, with_one_unit }
 import ./items { Item, Quantity }
-import ./samples { item, size }
+import ./samples { boxes, item, size }
 import ./scenes { NewUnit, refusal }
 import ./search_scenes { Piece, layout, list_of, search_for }
 
@@ -24,10 +24,6 @@ fn with_small_and_large_unit(scene: fn()) {
 
     scene()
   })
-}
-
-fn boxes(room: Str, quantity: Quantity) -> Item {
-  Item { ..item(size(24, 24, 40), quantity), name: "{room} box" }
 }
 
 fn by_room(kitchen: Quantity, bedroom: Quantity) -> List<Item> {
@@ -80,5 +76,20 @@ test "a hold takes boxes on one line or two, unless they're marked differently" 
     expect refusal(refused) == "409 does_not_fit"
     expect refused.json_at("defeated_by")
       == `[{"item":1,"name":"bedroom box","pieces":8,"reason":"no_room"}]`
+  })
+}
+
+test "the like boxes that find no room are those on the last lines, each under its own name" {
+  with_one_unit(_ => {
+    belongings = [boxes("kitchen", 20), boxes("bedroom", 5), boxes("attic", 3)]
+    defeats = `[{"item":1,"name":"bedroom box","pieces":1,"reason":"no_room"},`
+      + `{"item":2,"name":"attic box","pieces":3,"reason":"no_room"}]`
+
+    found = search_for(belongings)
+    expect found.int_at("fits.size") == 0 and found.text_at("misses.0.unit.label") == "A"
+    expect found.json_at("misses.0.defeated_by") == defeats
+
+    refused = Ask { ..Ask(unit_a), items: belongings }.send()
+    expect refusal(refused) == "409 does_not_fit" and refused.json_at("defeated_by") == defeats
   })
 }

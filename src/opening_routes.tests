@@ -1,7 +1,8 @@
 import keys
 import tasks
 import server/scenarios
-import ./scenes { front_door, lift, with_server }
+import ./hold_scenes { Ask, with_one_unit }
+import ./scenes { front_door, gate, lift, refusal, with_key, with_server }
 
 with scenarios
 with Keys, keys.KeyChecks = scenes.test_keys()
@@ -52,5 +53,21 @@ test "of two requests for a facility's last opening, only one succeeds" {
     statuses =
       tasks.map_index(2, _ => scenes.admin().post("/facilities/1/openings", lift()).status())
     expect statuses.sorted() == [201, 409]
+  })
+}
+
+test "a refused change frees its key, and a repeat of one that was made gets the first reply" {
+  with_one_unit(ann => {
+    expect Ask.for_a_box().send().status() == 201
+    retrying = with_key(ann, "k")
+    expect refusal(retrying.put("/openings/1", gate(width: 23))) == "409 unit_held"
+    expect ann.post("/holds/1/cancel", "").status() == 200
+    expect retrying.put("/openings/1", gate(width: 23)).status() == 200
+
+    expect ann.put("/openings/1", gate(width: 50)).status() == 200
+    repeat = retrying.put("/openings/1", gate(width: 23))
+    expect repeat.status() == 200 and repeat.int_at("width") == 23
+    expect ann.get("/facilities/1/openings").int_at("items.0.width") == 50
+    expect refusal(retrying.put("/openings/1", gate(width: 24))) == "409 key_reused"
   })
 }

@@ -28,6 +28,11 @@ pub fn crates(quantity: Quantity) -> List<Item> {
   [item(size(30, 30, 48), quantity, upright: true)]
 }
 
+// A 60 x 120 x 96 unit holds 24 of these.
+pub fn boxes(room: Str, quantity: Quantity) -> Item {
+  Item { ..item(size(24, 24, 40), quantity), name: "{room} box" }
+}
+
 // The list that takes the most room to show.
 pub fn large_list() -> List<Item> {
   List.filled(200, Item { ..item(size(2, 2, 2), 5), name: "📦".repeat(100) })

@@ -90,6 +90,8 @@ pub fn doorway(name: Str, width: Int, height: Int) -> Text {
 
 pub fn front_door(width: Int = 48) -> Text { doorway("Front door", width, 84) }
 
+pub fn gate(width: Int = 48) -> Text { doorway("Gate", width, 84) }
+
 // This is an inch too narrow for `samples.crates`.
 pub fn hatch() -> Text { doorway("Hatch", 29, 80) }
 

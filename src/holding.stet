@@ -110,7 +110,7 @@ fn add_hold(_: Anyone<Searches>, edit tx: Tx, tried: TriedHold) -> http.Response
   TriedHold { asked, address, .. } = tried
   unit = asked.available_unit(edit tx, address)
   plan = up_to_date(tried.plan, unit)
-  _ = holds.expire_lapsed(edit tx, access.rival_holds(unit.id, address))
+  holds.expire_lapsed(edit tx, access.rival_holds(unit.id, address))
 
   on_unit = access.holds_on(unit.id)
   token = auth.new_token()
@@ -164,8 +164,7 @@ data NewDate is Json { until: Moment }
 fn change_date(caller: ReschedulingHolder, edit tx: Tx, new: NewDate) -> holds.Hold {
   check_until(edit tx, new.until)
   own = access.own_hold(caller.holder)
-  is_live = tx.one<Int>("select id from {own.where(access.is_live())}") is not none
-  if not is_live { check_can_come_back(edit tx, own) }
+  if not holds.is_live(edit tx, own.read_only()) { check_can_come_back(edit tx, own) }
   tx.must_change("update {own} set status = 'held', until = {new.until}")
   holds.show(edit tx, own.read_only())
 }
@@ -185,7 +184,7 @@ fn check_can_come_back(edit tx: Tx, own: sql.Writable<Holds, sql.Everyone>) {
     """)
     else fail holds.ended()
 
-  _ = holds.expire_lapsed(edit tx, access.rival_holds(unit_id, address))
+  holds.expire_lapsed(edit tx, access.rival_holds(unit_id, address))
   hold_limits.check_room_for_live_hold(edit tx, address)
 
   // As in a search, a unit that's held can't be told from one that's let.

@@ -70,20 +70,16 @@ pub fn list_live(edit tx: Tx, holds: sql.Rows<Holds>, wanted: db.PageRequest) ->
   Page { items: page.items.map(hold => hold.summary(held)), next: page.next }
 }
 
-// Records that those of the holds whose time is up have expired, and returns those that are live.
-// A change calls this before it relies on a hold being over. Otherwise a request that began just
-// before `until`, or one after the clock was set back, could still take the hold for live.
-pub fn expire_lapsed<W: sql.Ownership>(
-  edit tx: Tx,
-  holds: sql.Writable<Holds, W>,
-) -> sql.Rows<Holds> {
+// Records that those of the holds whose time is up have expired. A change calls this before it
+// relies on a hold being over. Otherwise a request that began just before `until`, or one after the
+// clock was set back, could still take the hold for live.
+pub fn expire_lapsed<W: sql.Ownership>(edit tx: Tx, holds: sql.Writable<Holds, W>) {
   tx.execute("update {holds} set status = 'expired' where {access.has_lapsed()}")
-  holds.where(access.is_live()).read_only()
 }
 
 // ## One hold
-// Each of these takes rows that have been narrowed to `one`, and all but `find` fail with 404 if
-// there's none.
+// Each of these takes rows that have been narrowed to `one`. All but `find` and `is_live` fail with
+// 404 if there's none.
 
 pub fn show(edit tx: Tx, one: sql.Rows<Holds>) -> Hold { error.found(find(edit tx, one)) }
 
@@ -98,6 +94,10 @@ pub fn find(edit tx: Tx, one: sql.Rows<Holds>) -> Hold? {
   }
 }
 
+pub fn is_live(edit tx: Tx, one: sql.Rows<Holds>) -> Bool {
+  tx.one<Int>("select id from {one.where(access.is_live())}") is not none
+}
+
 // Fails unless the hold is live.
 pub fn held_unit(edit tx: Tx, one: sql.Rows<Holds>) -> Vacancy {
   unit_id = error.found(tx.one<Int>("select unit_id from {one}"))
@@ -107,7 +107,11 @@ pub fn held_unit(edit tx: Tx, one: sql.Rows<Holds>) -> Vacancy {
 pub fn ended() -> error.Error { error.conflict("the hold has ended", code: "hold_ended") }
 
 pub fn end<W: sql.Ownership>(edit tx: Tx, one: sql.Writable<Holds, W>, status: Status) -> Hold {
-  _ = held_unit(edit tx, one.read_only())
+  if not is_live(edit tx, one.read_only()) {
+    exists = tx.one<Int>("select id from {one}") is not none
+    fail if exists { ended() } else { error.not_found() }
+  }
+
   tx.must_change("update {one} set status = {status}")
   show(edit tx, one.read_only())
 }

@@ -13,7 +13,9 @@ import ./trials
 
 // Call this to delete the unit or to let it.
 pub fn check_not_held(edit tx: Tx, manager: Manager, id: Id<Units>) {
-  live = holds.expire_lapsed(edit tx, access.holds(manager).where("unit_id = {id}"))
+  on_unit = access.holds(manager).where("unit_id = {id}")
+  holds.expire_lapsed(edit tx, on_unit)
+  live = on_unit.where(access.is_live()).read_only()
   refuse_if_any(tx.all<Int>("select id from {live}"))
 }
 
@@ -21,7 +23,9 @@ data Kept is Row { id: Int, contents: Contents }
 
 // Call this once the unit and its way have been written.
 pub fn check_changed_unit(edit tx: Tx, manager: Manager, id: Id<Units>) {
-  live = holds.expire_lapsed(edit tx, access.holds(manager).where("unit_id = {id}"))
+  on_unit = access.holds(manager).where("unit_id = {id}")
+  holds.expire_lapsed(edit tx, on_unit)
+  live = on_unit.where(access.is_live()).read_only()
   kept = tx.one<Kept>("select id, items, layout from {live}") else return
   unit = holds.held_unit(edit tx, live).candidate().measurements
   if not trials.still_takes(unit, kept.contents.items.value, kept.contents.layout.value) {
@@ -49,7 +53,9 @@ pub fn try_opening(manager: Manager, id: Id<Openings>, opening: Opening) -> Tria
 
 // Call this once the opening has been written as it was tried.
 pub fn check_changed_opening(edit tx: Tx, manager: Manager, id: Id<Openings>, trial: Trial) {
-  live = holds.expire_lapsed(edit tx, holds_behind(manager, id))
+  behind = holds_behind(manager, id)
+  holds.expire_lapsed(edit tx, behind)
+  live = behind.where(access.is_live()).read_only()
   current = trial.brought_up_to_date(edit tx, manager, live)
   refuse_if_any(
     current.passes.filter_map((hold, passes) => if passes { none } else { some(hold.id) }).sorted()

@@ -1,10 +1,8 @@
 // How much one address may do with holds, each of which makes the database keep something.
 import error
 import server/db { Tx }
-import server/http { SignedIn }
 import server/rate
-import server/verbs
-import ./access { Holder }
+import ./access
 
 const live_holds = 5
 const holds_per_day = 100
@@ -26,19 +24,4 @@ fn too_many_holds(take why: error.Sentence) -> error.Error {
   error.new(429, why, code: "too_many_holds")
 }
 
-const new_dates = rate.Rate { name: "new dates", n: 60, per: 1m }
-
-// A hold's customer, whose request counts as one of their address's new dates.
-pub check ReschedulingHolder { pub holder: Holder }
-
-pub ReschedulingHolder is verbs.Caller<Text> {
-  checks = ["holder"]
-
-  fn enter(_by: SignedIn<Text>, request: http.Request) {
-    rate.enforce(new_dates, "{request.source()}")
-  }
-
-  fn admit(take by: SignedIn<Text>, given: (), edit tx: verbs.NoDatabase) -> ReschedulingHolder {
-    ReschedulingHolder { holder: Holder.admit(by, given, edit tx) }
-  }
-}
+pub const new_dates = rate.Rate { name: "new dates", n: 60, per: 1m }

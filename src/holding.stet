@@ -7,8 +7,8 @@ import server/auth
 import server/db { Tx }
 import server/http { Anyone }
 import server/row
-import ./access { Holds }
-import ./hold_limits { ReschedulingHolder }
+import ./access { Holder, Holds }
+import ./hold_limits
 import ./holds { Contents }
 import ./items { Item }
 import ./names { Name }
@@ -16,7 +16,7 @@ import ./plans { Plan }
 import ./refusals
 import ./retries
 import ./search { Belongings }
-import ./search_limits { Searches, SearchingHolder }
+import ./search_limits { Searches }
 import ./trials
 import ./units { Cents }
 import ./vacancies { Vacancy }
@@ -26,12 +26,25 @@ pub fn add_routes(edit router: http.Router<Text>) {
     retries.change_after(edit group, "POST /holds", try_hold, add_hold, show_nothing)
     group.with(
       access.for_holders,
-      own => retries.change_after(edit own, "PUT /hold/items", try_list, replace_list, find_listed),
+      own => retries.change_after(
+        edit own,
+        "PUT /hold/items",
+        try_list,
+        replace_list,
+        find_listed,
+        limit: search_limits.searches,
+      ),
     )
   })
 
   router.with(access.for_holders, own => {
-    retries.change(edit own, "PUT /hold/until", change_date, find_dated)
+    retries.change(
+      edit own,
+      "PUT /hold/until",
+      change_date,
+      find_dated,
+      limit: hold_limits.new_dates,
+    )
   })
 }
 
@@ -136,15 +149,15 @@ fn show_nothing(_: Anyone<Searches>, edit _tx: Tx, _: http.Request, _: NewHold) 
 
 data NewList is Json { items: Belongings }
 
-fn try_list(caller: SearchingHolder, request: http.Request, new: NewList) -> Plan {
-  own = access.own_hold(caller.holder).read_only()
+fn try_list(holder: Holder, request: http.Request, new: NewList) -> Plan {
+  own = access.own_hold(holder).read_only()
   search_limits.in_turn(request, () => {
     plan_for(db.snapshot(tx => holds.held_unit(edit tx, own)), new.items)
   })
 }
 
-fn replace_list(caller: SearchingHolder, edit tx: Tx, tried: Plan) -> holds.Hold {
-  own = access.own_hold(caller.holder)
+fn replace_list(holder: Holder, edit tx: Tx, tried: Plan) -> holds.Hold {
+  own = access.own_hold(holder)
   plan = up_to_date(tried, holds.held_unit(edit tx, own.read_only()))
   tx.must_change(
     "update {own} set items = {json.AsText(plan.items)}, layout = {json.AsText(plan.layout)}"
@@ -153,24 +166,24 @@ fn replace_list(caller: SearchingHolder, edit tx: Tx, tried: Plan) -> holds.Hold
   holds.show(edit tx, own.read_only())
 }
 
-fn find_listed(caller: SearchingHolder, edit tx: Tx, _: http.Request, _: NewList) -> holds.Hold? {
-  holds.find(edit tx, access.own_hold(caller.holder).read_only())
+fn find_listed(holder: Holder, edit tx: Tx, _: http.Request, _: NewList) -> holds.Hold? {
+  holds.find(edit tx, access.own_hold(holder).read_only())
 }
 
 // ## Changing its date
 
 data NewDate is Json { until: Moment }
 
-fn change_date(caller: ReschedulingHolder, edit tx: Tx, new: NewDate) -> holds.Hold {
+fn change_date(holder: Holder, edit tx: Tx, new: NewDate) -> holds.Hold {
   check_until(edit tx, new.until)
-  own = access.own_hold(caller.holder)
+  own = access.own_hold(holder)
   if not holds.is_live(edit tx, own.read_only()) { check_can_come_back(edit tx, own) }
   tx.must_change("update {own} set status = 'held', until = {new.until}")
   holds.show(edit tx, own.read_only())
 }
 
-fn find_dated(caller: ReschedulingHolder, edit tx: Tx, _: NewDate) -> holds.Hold? {
-  holds.find(edit tx, access.own_hold(caller.holder).read_only())
+fn find_dated(holder: Holder, edit tx: Tx, _: NewDate) -> holds.Hold? {
+  holds.find(edit tx, access.own_hold(holder).read_only())
 }
 
 data Expired is Row { unit_id: Int, address: Text, contents: Contents }

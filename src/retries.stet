@@ -7,6 +7,7 @@ import type_parts
 import server/db { ForAdmit, Tx }
 import server/http { Input, Reply }
 import server/marks
+import server/rate
 import server/repeats
 import server/verbs { Caller }
 
@@ -15,11 +16,12 @@ pub fn change<W: Caller<Text>, A: record of Input, R: Reply>(
   route: Route<W, A>,
   handler: pure fn(W, edit Tx, ..A) -> R fails error.Error allowing marks.InTx,
   show: readonly fn(W, edit Tx, ..A) -> R? fails error.Error allowing serving.Reads,
+  limit: rate.Rate? = none,
 ) {
   from handler, show
 
   router.writes(route.planned, call => {
-    W.enter(call.by, call.request)
+    count_request<W>(call, limit)
     key = repeats.key_sent(call)
     once<W, A, R>(call, key, show, (caller, tx) => {
       handler(caller, edit tx, ..call.inputs<A>()).respond()
@@ -36,11 +38,12 @@ pub fn change_after<W: Caller<Text>, A: record of Input, P: Owned, R: Reply, O: 
   prepare: concurrent nonsaving fn(W, ..A) -> P fails error.Error,
   handler: pure fn(W, edit Tx, P) -> O fails error.Error allowing marks.InTx,
   show: readonly fn(W, edit Tx, ..A) -> R? fails error.Error allowing serving.Reads,
+  limit: rate.Rate? = none,
 ) {
   from prepare, handler, show
 
   router.writes(route.planned, call => {
-    W.enter(call.by, call.request)
+    count_request<W>(call, limit)
     key = repeats.key_sent(call)
     (asker, inputs) = (admit<W>(call), call.inputs<A>())
 
@@ -55,6 +58,13 @@ pub fn change_after<W: Caller<Text>, A: record of Input, P: Owned, R: Reply, O: 
 }
 
 type Prepared<P> = ready(P) | refused(error.Error)
+
+// A public caller has its limit in its type, as in `Anyone<Searches>`. One who's signed in can't,
+// so their route may have a `limit`, which is also for each address.
+fn count_request<W: Caller<Text>>(call: http.Call<W.By>, limit: rate.Rate?) {
+  W.enter(call.by, call.request)
+  if limit is some(allowed) { rate.enforce(allowed, "{call.request.source()}") }
+}
 
 fn admit<W: Caller<Text>>(call: http.Call<W.By>) -> W {
   W.Tx.by_itself(tx => W.admit(call.verified(), call.inputs<W.Given>(), edit tx))

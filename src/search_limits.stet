@@ -1,32 +1,15 @@
 // How much searching one address may do.
 import error
 import tasks
-import server/http { SignedIn }
+import server/http
 import server/rate
 import server/slots
-import server/verbs
-import ./access { Holder }
 
-const searches = rate.Rate { name: "searches", n: 60, per: 1m }
+// Making a hold or replacing its list counts as a search too.
+pub const searches = rate.Rate { name: "searches", n: 60, per: 1m }
 
 pub type Searches {}
 pub Searches is http.Limit { rate = searches }
-
-// A hold's customer, whose request counts as a search. Only a public route can have a `Limit`, so
-// this spends from the same count by hand.
-pub check SearchingHolder { pub holder: Holder }
-
-pub SearchingHolder is verbs.Caller<Text> {
-  checks = ["holder"]
-
-  fn enter(_by: SignedIn<Text>, request: http.Request) {
-    rate.enforce(searches, "{request.source()}")
-  }
-
-  fn admit(take by: SignedIn<Text>, given: (), edit tx: verbs.NoDatabase) -> SearchingHolder {
-    SearchingHolder { holder: Holder.admit(by, given, edit tx) }
-  }
-}
 
 // The rate alone would let one address keep every core busy, since a search can take many seconds.
 const running_per_address = 2

@@ -13,5 +13,6 @@ limits src/main.stet
   only src/directory, src/vacancies may use src/access.public_facilities
   only src/vacancies may use src/access.vacant_units, src/access.public_way_steps
   only src/vacancies may use src/access.public_openings, src/access.units_held_by
-  only src/holding may use src/access.holds_on, src/access.rival_holds
+  only src/customer_hold_routes may use src/access.holds_on, src/access.rival_holds
+  only src/customer_hold_routes may use src/access.own_hold
   only src/hold_limits may use src/access.count_live_holds, src/access.count_holds_made

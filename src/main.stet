@@ -9,11 +9,11 @@ import server/config
 import server/db { Db }
 import server/http
 import ./access { Role }
+import ./customer_hold_routes
 import ./database
 import ./directory
 import ./facilities
-import ./hold_routes
-import ./holding
+import ./manager_hold_routes
 import ./managers
 import ./opening_routes
 import ./refusals
@@ -27,8 +27,8 @@ fn add_routes(edit router: http.Router<Text>) {
   units.add_routes(edit router)
   directory.add_routes(edit router)
   search.add_routes(edit router)
-  holding.add_routes(edit router)
-  hold_routes.add_routes(edit router)
+  customer_hold_routes.add_routes(edit router)
+  manager_hold_routes.add_routes(edit router)
   router.health("/healthz", () => true)
 }
 

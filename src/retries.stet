@@ -1,6 +1,6 @@
 // Two kinds of route that are like the library's, but keep no reply under an idempotency key. The
 // first request gets the reply from its own transaction. A repeat isn't done again, and gets what
-// `show` finds then, or 409 `already_done` if that's none.
+// `show` finds then, or 409 `already_done` if that's none. It takes just the inputs that it needs.
 import error
 import serving
 import type_parts
@@ -11,11 +11,11 @@ import server/rate
 import server/repeats
 import server/verbs { Caller }
 
-pub fn change<W: Caller<Text>, A: record of Input, R: Reply>(
+pub fn change<W: Caller<Text>, A: record of Input, S: record of Input, R: Reply>(
   edit router: http.Router<Text>,
   route: Route<W, A>,
   handler: pure fn(W, edit Tx, ..A) -> R fails error.Error allowing marks.InTx,
-  show: readonly fn(W, edit Tx, ..A) -> R? fails error.Error allowing serving.Reads,
+  show: readonly fn(W, edit Tx, ..S) -> R? fails error.Error allowing serving.Reads,
   limit: rate.Rate? = none,
 ) {
   from handler, show
@@ -23,7 +23,7 @@ pub fn change<W: Caller<Text>, A: record of Input, R: Reply>(
   router.writes(route.planned, call => {
     count_request<W>(call, limit)
     key = repeats.key_sent(call)
-    once<W, A, R>(call, key, show, (caller, tx) => {
+    once<W, A, S, R>(call, key, show, (caller, tx) => {
       handler(caller, edit tx, ..call.inputs<A>()).respond()
     })
   })
@@ -32,12 +32,12 @@ pub fn change<W: Caller<Text>, A: record of Input, R: Reply>(
 // `prepare` does slow work ahead of the transaction, even for a repeat. The library's
 // `change_after` saves the key before that work, and a failure can then leave an anonymous caller's
 // key used for nothing. Here the key and the change are saved together or not at all.
-pub fn change_after<W: Caller<Text>, A: record of Input, P: Owned, R: Reply, O: Reply>(
+pub fn change_after<W: Caller<Text>, A: record of Input, S: record of Input, P: Owned, R: Reply, O: Reply>(
   edit router: http.Router<Text>,
   route: Route<W, A>,
   prepare: concurrent nonsaving fn(W, ..A) -> P fails error.Error,
   handler: pure fn(W, edit Tx, P) -> O fails error.Error allowing marks.InTx,
-  show: readonly fn(W, edit Tx, ..A) -> R? fails error.Error allowing serving.Reads,
+  show: readonly fn(W, edit Tx, ..S) -> R? fails error.Error allowing serving.Reads,
   limit: rate.Rate? = none,
 ) {
   from prepare, handler, show
@@ -50,7 +50,7 @@ pub fn change_after<W: Caller<Text>, A: record of Input, P: Owned, R: Reply, O: 
     // A repeat may be refused because of what the first request did, so its key has to be looked at
     // before it's told that.
     prepared = Prepared<P>.ready(prepare(asker, ..inputs)) catch e { :refused(e) }
-    once<W, A, R>(call, key, show, (caller, tx) => match prepared {
+    once<W, A, S, R>(call, key, show, (caller, tx) => match prepared {
       :ready(value) => handler(caller, edit tx, value).respond()
       :refused(refusal) => fail refusal
     })
@@ -70,16 +70,16 @@ fn admit<W: Caller<Text>>(call: http.Call<W.By>) -> W {
   W.Tx.by_itself(tx => W.admit(call.verified(), call.inputs<W.Given>(), edit tx))
 }
 
-fn once<W: Caller<Text>, A: record of Input, R: Reply>(
+fn once<W: Caller<Text>, A: record of Input, S: record of Input, R: Reply>(
   call: http.Call<W.By>,
   key: repeats.Key?,
-  show: readonly fn(W, edit Tx, ..A) -> R? fails error.Error allowing serving.Reads,
+  show: readonly fn(W, edit Tx, ..S) -> R? fails error.Error allowing serving.Reads,
   run: pure fn(W, edit Tx) -> http.Response fails error.Error allowing marks.InTx,
 ) -> http.Response {
   save<W, A>(call, key, run) catch e {
     if e.code != "already_done" { fail e }
     caller = admit<W>(call)
-    shown = db.snapshot(tx => show(caller, edit tx, ..call.inputs<A>())) else fail e
+    shown = db.snapshot(tx => show(caller, edit tx, ..call.inputs<S>())) else fail e
     shown.respond().as_repeat()
   }
 }

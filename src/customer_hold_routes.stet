@@ -1,5 +1,6 @@
-// The customer's routes that make a hold and change it. Those that pack a unit first try the list
-// in their turn, as a search would. The transaction that saves it then checks everything again.
+// The routes by which a customer makes a hold, and then sees, changes and cancels it. Those that
+// pack a unit first try the list in their turn, as a search would. The transaction that saves it
+// then checks everything again.
 import error
 import json { Json }
 import sql { Row }
@@ -7,16 +8,17 @@ import server/auth
 import server/db { Tx }
 import server/http { Anyone }
 import server/row
+import server/verbs { Verbs }
 import ./access { Holder, Holds }
-import ./hold_limits
-import ./holds { Contents }
+import ./hold_limits { new_dates }
+import ./holds { Contents, Hold }
 import ./items { Item }
 import ./names { Name }
 import ./plans { Plan }
 import ./refusals
 import ./retries
 import ./search { Belongings }
-import ./search_limits { Searches }
+import ./search_limits { Searches, searches }
 import ./trials
 import ./units { Cents }
 import ./vacancies { Vacancy }
@@ -24,27 +26,22 @@ import ./vacancies { Vacancy }
 pub fn add_routes(edit router: http.Router<Text>) {
   router.with(http.Options { max_body: search.max_body }, group => {
     retries.change_after(edit group, "POST /holds", try_hold, add_hold, show_nothing)
-    group.with(
-      access.for_holders,
-      own => retries.change_after(
+    group.with(access.for_holders, own => {
+      retries.change_after(
         edit own,
         "PUT /hold/items",
         try_list,
         replace_list,
-        find_listed,
-        limit: search_limits.searches,
-      ),
-    )
+        find_own,
+        limit: searches,
+      )
+    })
   })
 
   router.with(access.for_holders, own => {
-    retries.change(
-      edit own,
-      "PUT /hold/until",
-      change_date,
-      find_dated,
-      limit: hold_limits.new_dates,
-    )
+    own.query("GET /hold", show_own)
+    retries.change(edit own, "POST /hold/cancel", cancel_own, find_own)
+    retries.change(edit own, "PUT /hold/until", change_date, find_own, limit: new_dates)
   })
 }
 
@@ -141,8 +138,18 @@ fn add_hold(_: Anyone<Searches>, edit tx: Tx, tried: TriedHold) -> http.Response
 }
 
 // Only its token opens a hold, and that isn't kept.
-fn show_nothing(_: Anyone<Searches>, edit _tx: Tx, _: http.Request, _: NewHold) -> holds.Hold? {
-  none
+fn show_nothing(_: Anyone<Searches>, edit _tx: Tx) -> Hold? { none }
+
+// ## Seeing and cancelling it
+
+fn show_own(holder: Holder, edit tx: Tx) -> Hold { error.found(find_own(holder, edit tx)) }
+
+fn find_own(holder: Holder, edit tx: Tx) -> Hold? {
+  holds.find(edit tx, access.own_hold(holder).read_only())
+}
+
+fn cancel_own(holder: Holder, edit tx: Tx) -> Hold {
+  holds.end(edit tx, access.own_hold(holder), :cancelled)
 }
 
 // ## Replacing its list
@@ -156,7 +163,7 @@ fn try_list(holder: Holder, request: http.Request, new: NewList) -> Plan {
   })
 }
 
-fn replace_list(holder: Holder, edit tx: Tx, tried: Plan) -> holds.Hold {
+fn replace_list(holder: Holder, edit tx: Tx, tried: Plan) -> Hold {
   own = access.own_hold(holder)
   plan = up_to_date(tried, holds.held_unit(edit tx, own.read_only()))
   tx.must_change(
@@ -166,24 +173,16 @@ fn replace_list(holder: Holder, edit tx: Tx, tried: Plan) -> holds.Hold {
   holds.show(edit tx, own.read_only())
 }
 
-fn find_listed(holder: Holder, edit tx: Tx, _: http.Request, _: NewList) -> holds.Hold? {
-  holds.find(edit tx, access.own_hold(holder).read_only())
-}
-
 // ## Changing its date
 
 data NewDate is Json { until: Moment }
 
-fn change_date(holder: Holder, edit tx: Tx, new: NewDate) -> holds.Hold {
+fn change_date(holder: Holder, edit tx: Tx, new: NewDate) -> Hold {
   check_until(edit tx, new.until)
   own = access.own_hold(holder)
   if not holds.is_live(edit tx, own.read_only()) { check_can_come_back(edit tx, own) }
   tx.must_change("update {own} set status = 'held', until = {new.until}")
   holds.show(edit tx, own.read_only())
-}
-
-fn find_dated(holder: Holder, edit tx: Tx, _: NewDate) -> holds.Hold? {
-  holds.find(edit tx, access.own_hold(holder).read_only())
 }
 
 data Expired is Row { unit_id: Int, address: Text, contents: Contents }

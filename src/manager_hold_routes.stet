@@ -1,40 +1,21 @@
-// The routes by which a hold's customer and its unit's manager see it and end it.
+// The routes by which a manager sees and ends the holds on their units.
 import error
 import server/db { Page, Tx }
 import server/http
 import server/owned
 import server/row_ids { Id }
 import server/verbs { Verbs }
-import ./access { Facilities, Holder, Holds, Manager }
+import ./access { Facilities, Holds, Manager }
 import ./facilities
 import ./holds { Hold }
 import ./retries
 
 pub fn add_routes(edit router: http.Router<Text>) {
-  router.with(access.for_holders, group => {
-    group.query("GET /hold", show_own)
-    retries.change(edit group, "POST /hold/cancel", cancel_own, find_own)
-  })
-
   router.query("GET /facilities/:id/holds", list_holds)
   router.query("GET /holds/:id", show_hold)
   retries.change(edit router, "POST /holds/:id/cancel", cancel_hold, find_hold)
   retries.change(edit router, "POST /holds/:id/move_in", move_in, find_hold)
 }
-
-// ## The customer's
-
-fn show_own(holder: Holder, edit tx: Tx) -> Hold { error.found(find_own(holder, edit tx)) }
-
-fn find_own(holder: Holder, edit tx: Tx) -> Hold? {
-  holds.find(edit tx, access.own_hold(holder).read_only())
-}
-
-fn cancel_own(holder: Holder, edit tx: Tx) -> Hold {
-  holds.end(edit tx, access.own_hold(holder), :cancelled)
-}
-
-// ## The manager's
 
 fn list_holds(
   manager: Manager,

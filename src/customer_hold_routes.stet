@@ -25,9 +25,9 @@ import ./vacancies { Vacancy }
 
 pub fn add_routes(edit router: http.Router<Text>) {
   router.with(http.Options { max_body: search.max_body }, group => {
-    retries.change_after(edit group, "POST /holds", try_hold, add_hold, show_nothing)
+    retries.add_prepared_route(edit group, "POST /holds", try_hold, add_hold, hide_from_repeat)
     group.with(access.for_holders, own => {
-      retries.change_after(
+      retries.add_prepared_route(
         edit own,
         "PUT /hold/items",
         try_list,
@@ -40,8 +40,8 @@ pub fn add_routes(edit router: http.Router<Text>) {
 
   router.with(access.for_holders, own => {
     own.query("GET /hold", show_own)
-    retries.change(edit own, "POST /hold/cancel", cancel_own, find_own)
-    retries.change(edit own, "PUT /hold/until", change_date, find_own, limit: new_dates)
+    retries.add_route(edit own, "POST /hold/cancel", cancel_own, find_own)
+    retries.add_route(edit own, "PUT /hold/until", change_date, find_own, limit: new_dates)
   })
 }
 
@@ -137,8 +137,8 @@ fn add_hold(_: Anyone<Searches>, edit tx: Tx, tried: TriedHold) -> http.Response
   http.json(201, json.encode(added)).with_token("token", token)
 }
 
-// Only its token opens a hold, and that isn't kept.
-fn show_nothing(_: Anyone<Searches>, edit _tx: Tx) -> Hold? { none }
+// Only its token opens a hold, and that isn't kept. So a repeat gets `already_done`.
+fn hide_from_repeat(_: Anyone<Searches>, edit _tx: Tx) -> Hold? { none }
 
 // ## Seeing and cancelling it
 

@@ -13,8 +13,8 @@ import ./retries
 pub fn add_routes(edit router: http.Router<Text>) {
   router.query("GET /facilities/:id/holds", list_holds)
   router.query("GET /holds/:id", show_hold)
-  retries.change(edit router, "POST /holds/:id/cancel", cancel_hold, find_hold)
-  retries.change(edit router, "POST /holds/:id/move_in", move_in, find_hold)
+  retries.add_route(edit router, "POST /holds/:id/cancel", cancel_hold, find_hold)
+  retries.add_route(edit router, "POST /holds/:id/move_in", move_in, find_hold)
 }
 
 fn list_holds(

@@ -20,8 +20,11 @@ import ./quotas
 pub fn add_routes(edit router: http.Router<Text>) {
   router.query("GET /facilities/:id/openings", list_openings)
   router.change("POST /facilities/:id/openings", add_opening)
-  router.change_after("PUT /openings/:id", try_opening, replace_opening)
   router.change("DELETE /openings/:id", delete_opening)
+
+  // This doesn't need src/retries.stet. Its caller is signed in, so a failure can't spoil the key,
+  // and its reply is small, so a repeat gets the first one as on a manager's other records.
+  router.change_after("PUT /openings/:id", try_opening, replace_opening)
 }
 
 data Details is Json { name: Name, opening: Flat<Opening> }
@@ -84,7 +87,7 @@ fn add_opening(
   Created(row.required(added).named())
 }
 
-data TriedOpening { id: Id<Openings>, new: Details, trial: protection.Trial }
+data TriedOpening { id: Id<Openings>, new: Details, survey: protection.Survey }
 
 fn try_opening(
   manager: Manager,
@@ -92,11 +95,11 @@ fn try_opening(
   id: Id<Openings>,
   new: Details,
 ) -> TriedOpening {
-  TriedOpening { id, new, trial: protection.try_opening(manager, id, new.opening.value) }
+  TriedOpening { id, new, survey: protection.survey_lists(manager, id, new.opening.value) }
 }
 
 fn replace_opening(manager: Manager, edit tx: Tx, tried: TriedOpening) -> NamedOpening {
-  TriedOpening { id, new, trial } = tried
+  TriedOpening { id, new, survey } = tried
   (door, cab) = new.door_and_cab()
   changed = tx.execute_one<OpeningRow>("""
     update {access.openings(manager)}
@@ -106,7 +109,7 @@ fn replace_opening(manager: Manager, edit tx: Tx, tried: TriedOpening) -> NamedO
     """)
 
   opening = error.found(changed).named()
-  protection.check_changed_opening(edit tx, manager, id, trial)
+  protection.check_changed_opening(edit tx, manager, id, survey)
   opening
 }
 

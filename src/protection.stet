@@ -35,28 +35,29 @@ pub fn check_changed_unit(edit tx: Tx, manager: Manager, id: Id<Units>) {
 
 // ## A changed opening
 // Reading the lists behind an opening can take seconds, and a transaction that long loses to every
-// customer's. So they're tried beforehand, and the transaction only reads those that have changed.
+// customer's. So they're surveyed beforehand, and the transaction only reads those that have
+// changed.
 
 // The database counts up `list_version` whenever a list is written.
 data Version is Row { id: Int, list_version: Int }
 
 // Whether each list that was read can pass the opening.
-pub type Trial { opening: Opening, passes: Map<Version, Bool> }
+pub type Survey { opening: Opening, passes: Map<Version, Bool> }
 
 // Call this outside the transaction.
-pub fn try_opening(manager: Manager, id: Id<Openings>, opening: Opening) -> Trial {
+pub fn survey_lists(manager: Manager, id: Id<Openings>, opening: Opening) -> Survey {
   db.snapshot(tx => {
     live = holds_behind(manager, id).where(access.is_live()).read_only()
-    Trial { opening, passes: Map() }.brought_up_to_date(edit tx, manager, live)
+    Survey { opening, passes: Map() }.brought_up_to_date(edit tx, manager, live)
   })
 }
 
-// Call this once the opening has been written as it was tried.
-pub fn check_changed_opening(edit tx: Tx, manager: Manager, id: Id<Openings>, trial: Trial) {
+// Call this once the opening has been written as it was surveyed.
+pub fn check_changed_opening(edit tx: Tx, manager: Manager, id: Id<Openings>, survey: Survey) {
   behind = holds_behind(manager, id)
   holds.expire_lapsed(edit tx, behind)
   live = behind.where(access.is_live()).read_only()
-  current = trial.brought_up_to_date(edit tx, manager, live)
+  current = survey.brought_up_to_date(edit tx, manager, live)
   refuse_if_any(
     current.passes.filter_map((hold, passes) => if passes { none } else { some(hold.id) }).sorted()
   )
@@ -73,7 +74,7 @@ data Listed is Row { version: Version, items: json.AsText<List<Item>> }
 const lists_per_read = 20
 
 // The result has just the holds that are `live`, as they are now.
-fn Trial.brought_up_to_date(self, edit tx: Tx, manager: Manager, live: sql.Rows<Holds>) -> Trial {
+fn Survey.brought_up_to_date(self, edit tx: Tx, manager: Manager, live: sql.Rows<Holds>) -> Survey {
   var passes = Map<Version, Bool>(), unread = List<Int>()
   for version in tx.all<Version>("select id, list_version from {live}") {
     if @passes.get(version) is some(known) {
@@ -90,7 +91,7 @@ fn Trial.brought_up_to_date(self, edit tx: Tx, manager: Manager, live: sql.Rows<
     }
   }
 
-  Trial { opening: @opening, passes }
+  Survey { opening: @opening, passes }
 }
 
 fn refuse_if_any(broken: [Int]) {

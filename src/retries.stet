@@ -1,6 +1,9 @@
-// Two kinds of route that are like the library's, but keep no reply under an idempotency key. The
-// first request gets the reply from its own transaction. A repeat isn't done again, and gets what
-// `show` finds then, or 409 `already_done` if that's none. It takes just the inputs that it needs.
+// Adds routes that write once for each idempotency key, but keep no reply under it.
+//
+// The library's `change` keeps the first reply and sends it again, which suits a manager's small
+// records. A hold is too large to keep for each request. So here the first request gets the reply
+// from its own transaction, and a repeat gets what `show_repeat` finds then, or 409 `already_done`
+// if that's none. `show_repeat` takes just the inputs that it needs.
 import error
 import serving
 import type_parts
@@ -11,36 +14,37 @@ import server/rate
 import server/repeats
 import server/verbs { Caller }
 
-pub fn change<W: Caller<Text>, A: record of Input, S: record of Input, R: Reply>(
+pub fn add_route<W: Caller<Text>, A: record of Input, S: record of Input, R: Reply>(
   edit router: http.Router<Text>,
   route: Route<W, A>,
   handler: pure fn(W, edit Tx, ..A) -> R fails error.Error allowing marks.InTx,
-  show: readonly fn(W, edit Tx, ..S) -> R? fails error.Error allowing serving.Reads,
+  show_repeat: readonly fn(W, edit Tx, ..S) -> R? fails error.Error allowing serving.Reads,
   limit: rate.Rate? = none,
 ) {
-  from handler, show
+  from handler, show_repeat
 
   router.writes(route.planned, call => {
     count_request<W>(call, limit)
     key = repeats.key_sent(call)
-    once<W, A, S, R>(call, key, show, (caller, tx) => {
+    run_or_show_repeat<W, A, S, R>(call, key, show_repeat, (caller, tx) => {
       handler(caller, edit tx, ..call.inputs<A>()).respond()
     })
   })
 }
 
-// `prepare` does slow work ahead of the transaction, even for a repeat. The library's
-// `change_after` saves the key before that work, and a failure can then leave an anonymous caller's
-// key used for nothing. Here the key and the change are saved together or not at all.
-pub fn change_after<W: Caller<Text>, A: record of Input, S: record of Input, P: Owned, R: Reply, O: Reply>(
+// `prepare` does slow work ahead of the transaction, even for a repeat. The key and the change are
+// then saved together or not at all. The library's `change_after` saves the key before that work,
+// so a failure can leave an anonymous caller's key used for nothing. Only use that one for callers
+// who are signed in.
+pub fn add_prepared_route<W: Caller<Text>, A: record of Input, S: record of Input, P: Owned, R: Reply, O: Reply>(
   edit router: http.Router<Text>,
   route: Route<W, A>,
   prepare: concurrent nonsaving fn(W, ..A) -> P fails error.Error,
   handler: pure fn(W, edit Tx, P) -> O fails error.Error allowing marks.InTx,
-  show: readonly fn(W, edit Tx, ..S) -> R? fails error.Error allowing serving.Reads,
+  show_repeat: readonly fn(W, edit Tx, ..S) -> R? fails error.Error allowing serving.Reads,
   limit: rate.Rate? = none,
 ) {
-  from prepare, handler, show
+  from prepare, handler, show_repeat
 
   router.writes(route.planned, call => {
     count_request<W>(call, limit)
@@ -50,7 +54,7 @@ pub fn change_after<W: Caller<Text>, A: record of Input, S: record of Input, P: 
     // A repeat may be refused because of what the first request did, so its key has to be looked at
     // before it's told that.
     prepared = Prepared<P>.ready(prepare(asker, ..inputs)) catch e { :refused(e) }
-    once<W, A, S, R>(call, key, show, (caller, tx) => match prepared {
+    run_or_show_repeat<W, A, S, R>(call, key, show_repeat, (caller, tx) => match prepared {
       :ready(value) => handler(caller, edit tx, value).respond()
       :refused(refusal) => fail refusal
     })
@@ -70,22 +74,22 @@ fn admit<W: Caller<Text>>(call: http.Call<W.By>) -> W {
   W.Tx.by_itself(tx => W.admit(call.verified(), call.inputs<W.Given>(), edit tx))
 }
 
-fn once<W: Caller<Text>, A: record of Input, S: record of Input, R: Reply>(
+fn run_or_show_repeat<W: Caller<Text>, A: record of Input, S: record of Input, R: Reply>(
   call: http.Call<W.By>,
   key: repeats.Key?,
-  show: readonly fn(W, edit Tx, ..S) -> R? fails error.Error allowing serving.Reads,
+  show_repeat: readonly fn(W, edit Tx, ..S) -> R? fails error.Error allowing serving.Reads,
   run: pure fn(W, edit Tx) -> http.Response fails error.Error allowing marks.InTx,
 ) -> http.Response {
-  save<W, A>(call, key, run) catch e {
+  run_unless_repeat<W, A>(call, key, run) catch e {
     if e.code != "already_done" { fail e }
     caller = admit<W>(call)
-    shown = db.snapshot(tx => show(caller, edit tx, ..call.inputs<S>())) else fail e
+    shown = db.snapshot(tx => show_repeat(caller, edit tx, ..call.inputs<S>())) else fail e
     shown.respond().as_repeat()
   }
 }
 
 // The library doesn't keep a plain `http.Response`, so this fails a repeat with `already_done`.
-fn save<W: Caller<Text>, A: record of Input>(
+fn run_unless_repeat<W: Caller<Text>, A: record of Input>(
   call: http.Call<W.By>,
   key: repeats.Key?,
   run: pure fn(W, edit Tx) -> http.Response fails error.Error allowing marks.InTx,

@@ -1,142 +1,31 @@
-// Who is calling, and which rows they may reach. A statement takes each table from one of these
-// functions, and the library adds the owner's condition, so a handler can't forget it.
+// Which rows each caller may reach. A statement takes each table from one of these functions, and
+// the library adds the owner's condition, so a handler can't forget it.
+part access_tables
 
-import error
-import keys
 import sql { Row }
-import server/auth
-import server/db { Tx }
-import server/http { SignedIn, Staff }
-import server/row
 import server/row_ids
 import server/tables
-import server/verbs
+import ./callers { Admin, Holder, Manager }
 import ./items { Dimensions }
 import ./opening_routes { OpeningRow }
 import ./openings { Door }
-
-// ## Callers
-
-// In order of rank, since the library knows a role by its number.
-pub type Role = manager | admin
-
-pub type Manager = SignedIn<Text>
-pub type Admin = Staff<Text>
-
-// The first migration adds a manager's row for the admin, who may run facilities too.
-pub const admin_id = 1
-
-// A customer who has a hold's token. The library only lets one in on the routes that are
-// `for_holders`, and lets no manager in there.
-pub check Holder { hold_id: Int }
-
-pub const for_holders = http.Options { caller_kinds: ["holder"] }
-
-pub Holder is verbs.Caller<Text> {
-  checks = ["holder"]
-  fn admit(take by: SignedIn<Text>, _given: (), edit _tx: verbs.NoDatabase) -> Holder {
-    Holder { hold_id: by.id.strip_prefix("hold:")?.to_int() else fail error.forbidden() }
-  }
-}
-
-data TokenOwner is Row { id: Int }
-
-// The admin's token is a setting. Every other is stored, as its hash.
-pub fn sign_in(request: http.SignInRequest, admin_token: keys.Key) -> auth.SignIn<Text> {
-  proof = auth.verify_key("ADMIN_TOKEN", request.bearer(), admin_token) catch e {
-    return auth.key_unavailable(e)
-  }
-
-  if proof is not none {
-    return auth.by_proof_lookup(proof, _ => :found("{admin_id}", Int(Role.admin)))
-  }
-
-  manager = auth.by_hash(request.bearer(), hash => {
-    owner = Managers.whole().find_by_token<TokenOwner>("token_hash", hash) else return :unknown
-    :found("{owner.id}", Int(Role.manager))
-  })
-
-  if manager is not :unknown { return manager }
-  auth.restrict_to_routes_of_kind("holder", auth.by_hash(request.bearer(), hash => {
-    every_hold = Holds.whole(Facilities.whole())
-    hold = every_hold.find_by_token<TokenOwner>("token_hash", hash) else return :unknown
-    :found("hold:{hold.id}", 0)
-  }))
-}
-
-// ## Tables
-
-pub type Managers {}
-
-Managers is tables.OfMember {
-  name = "manager"
-  member_column = "id"
-}
-
-pub type Facilities {}
-
-Facilities is tables.OfMember {
-  name = "facility"
-  member_column = "manager_id"
-}
-
-pub Facilities is row_ids.Table {
-  Key = Int
-  fn column() -> row_ids.Column { Facilities.whole().ids_in("id") }
-}
-
-pub type Openings {}
-
-Openings is tables.OfParent {
-  Parent = Facilities
-  name = "opening"
-  parent_column = "facility_id"
-}
-
-pub Openings is row_ids.Table {
-  Key = Int
-  fn column() -> row_ids.Column { Openings.whole(Facilities.whole()).ids_in("id") }
-}
-
-pub type Units {}
-
-Units is tables.OfParent {
-  Parent = Facilities
-  name = "unit"
-  parent_column = "facility_id"
-}
-
-pub Units is row_ids.Table {
-  Key = Int
-  fn column() -> row_ids.Column { Units.whole(Facilities.whole()).ids_in("id") }
-}
-
-// A row for each opening on the way to each unit.
-pub type WaySteps {}
-
-WaySteps is tables.OfParent {
-  Parent = Facilities
-  name = "way_step"
-  parent_column = "facility_id"
-}
-
-pub type Holds {}
-
-Holds is tables.OfParent {
-  Parent = Facilities
-  name = "hold"
-  parent_column = "facility_id"
-}
-
-pub Holds is row_ids.Table {
-  Key = Int
-  fn column() -> row_ids.Column { Holds.whole(Facilities.whole()).ids_in("id") }
-}
 
 // Nothing runs when a hold expires, so its row says 'held' until a change relies on its being over.
 // The time is the database's, so that every copy of the server agrees.
 pub fn is_live() -> sql.Where<Holds> { "status = 'held' and until > now()" }
 pub fn has_lapsed() -> sql.Where<Holds> { "status = 'held' and until <= now()" }
+
+// ## Whose token it is
+
+data TokenOwner is Row { id: Int }
+
+pub fn manager_with_token(hash: [u8; 32]) -> Int? {
+  Managers.whole().find_by_token<TokenOwner>("token_hash", hash)?.id
+}
+
+pub fn hold_with_token(hash: [u8; 32]) -> Int? {
+  Holds.whole(Facilities.whole()).find_by_token<TokenOwner>("token_hash", hash)?.id
+}
 
 // ## What the admin and each manager may change
 
@@ -212,16 +101,16 @@ pub fn public_openings() -> sql.Rows<OpeningRow> {
 
 // ## What it takes to make and show a hold
 
-pub fn count_live_holds(edit tx: Tx, address: Str) -> Int {
-  row.required(tx.one<Int>("select count(*) from {live_holds()} hold where address = {address}"))
+pub data MadeHold is Row { address: Text }
+
+pub fn live_holds_from(address: Str) -> sql.Rows<MadeHold> {
+  Holds.whole(Facilities.whole()).any_owner_read<MadeHold>(is_live()).where("address = {address}")
 }
 
-data MadeHold is Row { address: Text }
-
-// This counts them whatever has become of them.
-pub fn count_holds_made(edit tx: Tx, address: Str, period: Duration) -> Int {
+// These are the ones made in the last `period`, whatever has become of them.
+pub fn recent_holds_from(address: Str, period: Duration) -> sql.Rows<MadeHold> {
   recent = Holds.whole(Facilities.whole()).any_owner_read<MadeHold>("made_at > now() - {period}")
-  row.required(tx.one<Int>("select count(*) from {recent} hold where address = {address}"))
+  recent.where("address = {address}")
 }
 
 // These are other customers' too.

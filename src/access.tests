@@ -1,4 +1,5 @@
 import json
+import keys
 import server/access_test { Customer }
 import server/request_search
 import server/scenarios

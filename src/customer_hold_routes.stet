@@ -9,7 +9,8 @@ import server/db { Tx }
 import server/http { Anyone }
 import server/row
 import server/verbs { Verbs }
-import ./access { Holder, Holds }
+import ./access { Holds }
+import ./callers { Holder }
 import ./hold_limits { new_dates }
 import ./holds { Contents, Hold }
 import ./items { Item }
@@ -26,7 +27,7 @@ import ./vacancies { Vacancy }
 pub fn add_routes(edit router: http.Router<Text>) {
   router.with(http.Options { max_body: search.max_body }, group => {
     retries.add_prepared_route(edit group, "POST /holds", try_hold, add_hold, hide_from_repeat)
-    group.with(access.for_holders, own => {
+    group.with(callers.for_holders, own => {
       retries.add_prepared_route(
         edit own,
         "PUT /hold/items",
@@ -38,7 +39,7 @@ pub fn add_routes(edit router: http.Router<Text>) {
     })
   })
 
-  router.with(access.for_holders, own => {
+  router.with(callers.for_holders, own => {
     own.query("GET /hold", show_own)
     retries.add_route(edit own, "POST /hold/cancel", cancel_own, find_own)
     retries.add_route(edit own, "PUT /hold/until", change_date, find_own, limit: new_dates)

@@ -9,7 +9,8 @@ import server/owned
 import server/row
 import server/row_ids { Id }
 import server/verbs { Verbs }
-import ./access { Facilities, Manager }
+import ./access { Facilities }
+import ./callers { Manager }
 import ./names { Name }
 import ./quotas
 

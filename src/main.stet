@@ -8,7 +8,7 @@ import system
 import server/config
 import server/db { Db }
 import server/http
-import ./access { Role }
+import ./callers { Role }
 import ./customer_hold_routes
 import ./database
 import ./directory
@@ -18,6 +18,7 @@ import ./managers
 import ./opening_routes
 import ./refusals
 import ./search
+import ./sign_in
 import ./units
 
 fn add_routes(edit router: http.Router<Text>) {
@@ -62,7 +63,7 @@ pub fn main() {
         host,
         port,
         http_config,
-        request => access.sign_in(request, admin_token),
+        request => sign_in.by_token(request, admin_token),
         refusals.respond,
         add_routes,
       )

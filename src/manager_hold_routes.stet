@@ -5,7 +5,8 @@ import server/http
 import server/owned
 import server/row_ids { Id }
 import server/verbs { Verbs }
-import ./access { Facilities, Holds, Manager }
+import ./access { Facilities, Holds }
+import ./callers { Manager }
 import ./facilities
 import ./holds { Hold }
 import ./retries

@@ -7,7 +7,8 @@ import server/db { Tx }
 import server/http { Created }
 import server/row
 import server/verbs { Verbs }
-import ./access { Admin }
+import ./access
+import ./callers { Admin }
 import ./names { Name }
 
 pub fn add_routes(edit router: http.Router<Text>) {
@@ -32,7 +33,7 @@ fn add_manager(admin: Admin, edit tx: Tx, new: NewManager) -> Created<Added> {
 
 // The manager's last token stops working.
 fn replace_token(admin: Admin, edit tx: Tx, id: Int) -> http.Response {
-  if id == access.admin_id {
+  if id == callers.admin_id {
     fail error.conflict("the admin's token is the setting ADMIN_TOKEN, so change it there")
   }
 

@@ -9,7 +9,8 @@ import server/http { Created }
 import server/row
 import server/row_ids { Id }
 import server/verbs { Verbs }
-import ./access { Facilities, Manager, Openings }
+import ./access { Facilities, Openings }
+import ./callers { Manager }
 import ./facilities
 import ./items { Dimensions, Inches }
 import ./names { Name }

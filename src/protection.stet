@@ -4,7 +4,8 @@ import json
 import sql { Row }
 import server/db { Tx }
 import server/row_ids { Id }
-import ./access { Holds, Manager, Openings, Units }
+import ./access { Holds, Openings, Units }
+import ./callers { Manager }
 import ./holds { Contents }
 import ./items { Item }
 import ./openings { Opening }

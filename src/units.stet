@@ -9,7 +9,8 @@ import server/owned
 import server/row
 import server/row_ids { Id }
 import server/verbs { Verbs }
-import ./access { Facilities, Manager, Openings, Units }
+import ./access { Facilities, Openings, Units }
+import ./callers { Manager }
 import ./facilities
 import ./items { Dimensions, Inches }
 import ./names { Name }

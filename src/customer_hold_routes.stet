@@ -18,14 +18,14 @@ import ./names { Name }
 import ./plans { Plan }
 import ./refusals
 import ./retries
-import ./search { Belongings }
+import ./search_routes { Belongings }
 import ./search_limits { Searches, searches }
 import ./trials
-import ./units { Cents }
+import ./unit_routes { Cents }
 import ./vacancies { Vacancy }
 
 pub fn add_routes(edit router: http.Router<Text>) {
-  router.with(http.Options { max_body: search.max_body }, group => {
+  router.with(http.Options { max_body: search_routes.max_body }, group => {
     retries.add_prepared_route(edit group, "POST /holds", try_hold, add_hold, hide_from_repeat)
     group.with(callers.for_holders, own => {
       retries.add_prepared_route(
@@ -69,7 +69,7 @@ fn plan_for(unit: Vacancy, belongings: [Item]) -> Plan {
     :defeated(defeats) => fail refusals.with_member(
       error.conflict("the unit wouldn't take those items", code: "does_not_fit"),
       "defeated_by",
-      search.show_defeats(defeats, unit, belongings),
+      search_routes.show_defeats(defeats, unit, belongings),
     )
   }
 }

@@ -11,23 +11,23 @@ import server/http
 import ./callers { Role }
 import ./customer_hold_routes
 import ./database
-import ./directory
-import ./facilities
+import ./directory_routes
+import ./facility_routes
 import ./manager_hold_routes
-import ./managers
+import ./manager_routes
 import ./opening_routes
 import ./refusals
-import ./search
+import ./search_routes
 import ./sign_in
-import ./units
+import ./unit_routes
 
 fn add_routes(edit router: http.Router<Text>) {
-  managers.add_routes(edit router)
-  facilities.add_routes(edit router)
+  manager_routes.add_routes(edit router)
+  facility_routes.add_routes(edit router)
   opening_routes.add_routes(edit router)
-  units.add_routes(edit router)
-  directory.add_routes(edit router)
-  search.add_routes(edit router)
+  unit_routes.add_routes(edit router)
+  directory_routes.add_routes(edit router)
+  search_routes.add_routes(edit router)
   customer_hold_routes.add_routes(edit router)
   manager_hold_routes.add_routes(edit router)
   router.health("/healthz", () => true)

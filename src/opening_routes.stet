@@ -11,7 +11,7 @@ import server/row_ids { Id }
 import server/verbs { Verbs }
 import ./access { Facilities, Openings }
 import ./callers { Manager }
-import ./facilities
+import ./facility_routes
 import ./items { Dimensions, Inches }
 import ./names { Name }
 import ./openings { Door, Elevator, Opening }
@@ -63,7 +63,7 @@ fn Details.door_and_cab(self) -> (Door, Dimensions?) {
 data OpeningList is Json { items: List<NamedOpening> }
 
 fn list_openings(manager: Manager, edit tx: Tx, id: Id<Facilities>) -> OpeningList {
-  facility = facilities.find(edit tx, manager, id)
+  facility = facility_routes.find(edit tx, manager, id)
   rows = access.openings(manager).under_parent(facility.id)
   OpeningList {
     items: tx.all<OpeningRow>("select * from {rows} order by id").map(OpeningRow.named),

@@ -4,8 +4,8 @@ import json { Json }
 import sql { Row }
 import server/db { Tx }
 import ./access { VacantUnit }
-import ./directory
-import ./facilities { Facility }
+import ./directory_routes
+import ./facility_routes { Facility }
 import ./items { Dimensions }
 import ./opening_routes { NamedOpening, OpeningRow }
 import ./openings { Door }
@@ -78,7 +78,7 @@ pub fn Rows.joined(self) -> Map<Int, Vacancy> {
 }
 
 pub fn find(edit tx: Tx, city: Str?, facility_id: Int?) -> Rows {
-  var area = directory.facilities_in(city)
+  var area = directory_routes.facilities_in(city)
   if facility_id is some(id) { area = area.where("id = {id}") }
   in_area = access.vacant_units().where("facility_id in (select facility.id from {area} facility)")
   read_rows(edit tx, in_area)

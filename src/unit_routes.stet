@@ -11,7 +11,7 @@ import server/row_ids { Id }
 import server/verbs { Verbs }
 import ./access { Facilities, Openings, Units }
 import ./callers { Manager }
-import ./facilities
+import ./facility_routes
 import ./items { Dimensions, Inches }
 import ./names { Name }
 import ./openings { Door }
@@ -84,7 +84,7 @@ fn list_units(
   id: Id<Facilities>,
   paging: owned.Wanted<100>,
 ) -> Page<Unit> {
-  facility = facilities.find(edit tx, manager, id)
+  facility = facility_routes.find(edit tx, manager, id)
   rows = rows_of(manager).where("facility_id = {facility.id}")
   page = tx.page<UnitRow>(rows, "id", paging.page())
   Page { items: page.items.map(UnitRow.unit), next: page.next }

@@ -6,7 +6,7 @@ import server/http { Anyone }
 import server/owned
 import server/verbs { Verbs }
 import ./access
-import ./facilities { Facility }
+import ./facility_routes { Facility }
 import ./names { Name }
 
 pub fn add_routes(edit router: http.Router<Text>) { router.read("GET /directory", list_facilities) }

@@ -13,7 +13,8 @@ limits src/main.stet
   only src/sign_in may use src/access.manager_with_token, src/access.hold_with_token
 
   // Only the customers' routes read rows that may be any manager's.
-  only src/directory_routes, src/vacancies may use src/access.public_facilities
+  only src/directory_routes, src/vacancies may use src/facilities.in_city
+  only src/facilities, src/vacancies may use src/access.public_facilities
   only src/vacancies may use src/access.vacant_units, src/access.public_way_steps
   only src/vacancies may use src/access.public_openings, src/access.units_held_by
   only src/customer_hold_routes may use src/access.holds_on, src/access.rival_holds

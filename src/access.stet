@@ -3,11 +3,10 @@
 part access_tables
 
 import sql { Row }
-import server/row_ids
+import server/row_ids { Id }
 import server/tables
 import ./callers { Admin, Holder, Manager }
-import ./items { Dimensions }
-import ./opening_routes { OpeningRow }
+import ./items { Dimensions, Inches }
 import ./openings { Door }
 
 // Nothing runs when a hold expires, so its row says 'held' until a change relies on its being over.
@@ -93,6 +92,16 @@ pub data WayStep is Row { facility_id: Int, unit_id: Int, position: Int, opening
 
 pub fn public_way_steps() -> sql.Rows<WayStep> {
   WaySteps.whole(Facilities.whole()).any_owner_read<WayStep>("true")
+}
+
+// A door has no cab.
+pub data OpeningRow is Row {
+  id: Id<Openings>,
+  name: Text,
+  door: Door,
+  cab_width: Inches?,
+  cab_depth: Inches?,
+  cab_height: Inches?,
 }
 
 pub fn public_openings() -> sql.Rows<OpeningRow> {

@@ -13,19 +13,19 @@ import ./access { Holds }
 import ./callers { Holder }
 import ./hold_limits { new_dates }
 import ./holds { Contents, Hold }
-import ./items { Item }
+import ./items { Belongings, Item, max_list_bytes }
 import ./names { Name }
 import ./plans { Plan }
+import ./prices { Cents }
 import ./refusals
 import ./retries
-import ./search_routes { Belongings }
 import ./search_limits { Searches, searches }
 import ./trials
-import ./unit_routes { Cents }
 import ./vacancies { Vacancy }
+import ./views
 
 pub fn add_routes(edit router: http.Router<Text>) {
-  router.with(http.Options { max_body: search_routes.max_body }, group => {
+  router.with(http.Options { max_body: max_list_bytes }, group => {
     retries.add_prepared_route(edit group, "POST /holds", try_hold, add_hold, hide_from_repeat)
     group.with(callers.for_holders, own => {
       retries.add_prepared_route(
@@ -69,7 +69,7 @@ fn plan_for(unit: Vacancy, belongings: [Item]) -> Plan {
     :defeated(defeats) => fail refusals.with_member(
       error.conflict("the unit wouldn't take those items", code: "does_not_fit"),
       "defeated_by",
-      search_routes.show_defeats(defeats, unit, belongings),
+      views.show_defeats(defeats, unit, belongings),
     )
   }
 }

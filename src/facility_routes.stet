@@ -1,7 +1,5 @@
 // The routes by which a manager records their facilities.
-import error
 import json { Json }
-import sql { Row }
 import unicode
 import server/db { Page, Tx }
 import server/http { Created, Patch }
@@ -11,6 +9,7 @@ import server/row_ids { Id }
 import server/verbs { Verbs }
 import ./access { Facilities }
 import ./callers { Manager }
+import ./facilities { Facility }
 import ./names { Name }
 import ./quotas
 
@@ -21,23 +20,17 @@ pub fn add_routes(edit router: http.Router<Text>) {
   router.change("DELETE /facilities/:id", delete_facility)
 }
 
-pub data Facility is Json, Row { id: Id<Facilities>, name: Name, address: Name, city: Name }
 data Details is Json { name: Name, address: Name, city: Name }
-
-// Another manager's facility gets 404, as if it didn't exist.
-pub fn find(edit tx: Tx, manager: Manager, id: Id<Facilities>) -> Facility {
-  error.found(tx.find<Facility>(access.facilities(manager), id))
-}
 
 fn list_facilities(manager: Manager, paging: owned.Wanted<100>) -> Page<Facility> {
   db.page<Facility>(access.facilities(manager), "id", paging.page())
 }
 
 fn add_facility(manager: Manager, edit tx: Tx, new: Details) -> Created<Facility> {
-  facilities = access.facilities(manager)
-  quotas.check_room(edit tx, facilities, quotas.facilities_per_manager)
+  rows = access.facilities(manager)
+  quotas.check_room(edit tx, rows, quotas.facilities_per_manager)
   Created(row.required(tx.execute_one<Facility>("""
-    insert into {facilities} (name, address, city, city_key)
+    insert into {rows} (name, address, city, city_key)
     values ({new.name}, {new.address}, {new.city}, {unicode.name_key(new.city)}) returning *
     """)))
 }
@@ -48,7 +41,7 @@ fn change_facility(
   id: Id<Facilities>,
   patch: Patch<Details>,
 ) -> Facility {
-  Facility { name, address, city, .. } = find(edit tx, manager, id)
+  Facility { name, address, city, .. } = facilities.find(edit tx, manager, id)
   new = patch.applied_to(Details { name, address, city })
   row.required(tx.execute_one<Facility>("""
     update {access.facilities(manager)}

@@ -1,4 +1,5 @@
 import keys
+import sql
 import tasks
 import server/scenarios
 import ./scenes { with_server }

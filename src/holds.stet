@@ -9,8 +9,8 @@ import server/row_ids { Id }
 import ./access { Holds }
 import ./items { Item }
 import ./layouts { Placement }
-import ./search_routes { PlacementView }
 import ./vacancies { Vacancy }
+import ./views { PlacementView }
 
 pub type Status = held | cancelled | moved_in | expired
 pub Status is Row
@@ -90,7 +90,7 @@ pub fn find(edit tx: Tx, one: sql.Rows<Holds>) -> Hold? {
   Hold {
     summary: Flat(summary),
     items: items.value,
-    layout: search_routes.show_layout(layout.value, items.value),
+    layout: views.show_layout(layout.value, items.value),
   }
 }
 

@@ -27,6 +27,14 @@ pub data Item is Json {
   quantity: Quantity = 1,
 }
 
+// A customer's whole list, as a request gives it.
+pub type Belongings = List<Item>
+  where 1 <= it.size <= 200 and it.sum(item => item.quantity) <= max_pieces,
+    "must have 1 to 200 items, and at most 1000 pieces in all"
+
+// The largest body of a request that has a list.
+pub const max_list_bytes = 512 << 10
+
 // Whether the item may be turned so that it measures `turned`.
 pub spec fn is_allowed_orientation(item: Item, turned: Dimensions) -> Bool {
   Dimensions { width, depth, height } = item.size

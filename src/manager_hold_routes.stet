@@ -7,7 +7,7 @@ import server/row_ids { Id }
 import server/verbs { Verbs }
 import ./access { Facilities, Holds }
 import ./callers { Manager }
-import ./facility_routes
+import ./facilities
 import ./holds { Hold }
 import ./retries
 
@@ -24,7 +24,7 @@ fn list_holds(
   id: Id<Facilities>,
   paging: owned.Wanted<100>,
 ) -> Page<holds.Summary> {
-  facility = facility_routes.find(edit tx, manager, id)
+  facility = facilities.find(edit tx, manager, id)
   holds.list_live(
     edit tx,
     access.holds(manager).under_parent(facility.id).read_only(),

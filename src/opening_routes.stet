@@ -3,18 +3,18 @@
 import error
 import format { Flat }
 import json { Json }
-import sql { Row }
 import server/db { Tx }
 import server/http { Created }
 import server/row
 import server/row_ids { Id }
 import server/verbs { Verbs }
-import ./access { Facilities, Openings }
+import ./access { Facilities, OpeningRow, Openings }
 import ./callers { Manager }
-import ./facility_routes
-import ./items { Dimensions, Inches }
+import ./facilities
+import ./items { Dimensions }
+import ./named_openings { NamedOpening }
 import ./names { Name }
-import ./openings { Door, Elevator, Opening }
+import ./openings { Door, Opening }
 import ./protection
 import ./quotas
 
@@ -30,29 +30,6 @@ pub fn add_routes(edit router: http.Router<Text>) {
 
 data Details is Json { name: Name, opening: Flat<Opening> }
 
-pub data NamedOpening is Json { id: Id<Openings>, name: Text, opening: Flat<Opening> }
-
-// A door has no cab.
-pub data OpeningRow is Row {
-  id: Id<Openings>,
-  name: Text,
-  door: Door,
-  cab_width: Inches?,
-  cab_depth: Inches?,
-  cab_height: Inches?,
-}
-
-pub fn OpeningRow.named(self) -> NamedOpening {
-  opening: Opening = match (@cab_width, @cab_depth, @cab_height) {
-    (none, none, none) => :door(@door)
-    (some(width), some(depth), some(height)) =>
-      :elevator(Elevator { door: @door, cab: Dimensions { width, depth, height } })
-    else => panic("the constraint whole_cab rules out part of a cab")
-  }
-
-  NamedOpening { id: @id, name: @name, opening: Flat(opening) }
-}
-
 fn Details.door_and_cab(self) -> (Door, Dimensions?) {
   match @opening.value {
     :door(door) => (door, none)
@@ -63,10 +40,10 @@ fn Details.door_and_cab(self) -> (Door, Dimensions?) {
 data OpeningList is Json { items: List<NamedOpening> }
 
 fn list_openings(manager: Manager, edit tx: Tx, id: Id<Facilities>) -> OpeningList {
-  facility = facility_routes.find(edit tx, manager, id)
+  facility = facilities.find(edit tx, manager, id)
   rows = access.openings(manager).under_parent(facility.id)
   OpeningList {
-    items: tx.all<OpeningRow>("select * from {rows} order by id").map(OpeningRow.named),
+    items: tx.all<OpeningRow>("select * from {rows} order by id").map(NamedOpening.new),
   }
 }
 
@@ -85,7 +62,7 @@ fn add_opening(
     returning *
     """)
 
-  Created(row.required(added).named())
+  Created(NamedOpening(row.required(added)))
 }
 
 data TriedOpening { id: Id<Openings>, new: Details, survey: protection.Survey }
@@ -109,7 +86,7 @@ fn replace_opening(manager: Manager, edit tx: Tx, tried: TriedOpening) -> NamedO
     where id = {id} returning *
     """)
 
-  opening = error.found(changed).named()
+  opening = NamedOpening(error.found(changed))
   protection.check_changed_opening(edit tx, manager, id, survey)
   opening
 }

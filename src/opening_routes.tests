@@ -1,4 +1,5 @@
 import keys
+import sql
 import tasks
 import server/scenarios
 import ./hold_scenes { Ask, with_one_unit }

@@ -1,29 +1,23 @@
-// The customer's route. It takes a list of belongings, and saves nothing.
+// The route by which a customer searches. It takes a list of belongings, and saves nothing.
 import json { Json }
 import server/db
 import server/http { Anyone }
 import server/verbs { Verbs }
-import ./items { Dimensions, Item, max_pieces }
-import ./layouts { Block, Placement }
+import ./items { Belongings, Item, max_list_bytes }
+import ./layouts { Placement }
 import ./names { Name }
-import ./opening_routes { NamedOpening }
 import ./search_limits { Searches }
 import ./shortlist { Candidate, Fit, Miss, have_own_ids }
-import ./trials { Defeat, Obstacle }
+import ./trials { Defeat }
 import ./vacancies { Vacancy }
-
-pub const max_body = 512 << 10
+import ./views { DefeatView, PlacementView, show_defeats, show_layout }
 
 pub fn add_routes(edit router: http.Router<Text>) {
   // The largest search computes for seconds. No known one reaches this `cpu`, since it's
   // `search_limits.compute` that has the limit at which a search gives way to others.
-  options = http.Options { max_body, memory: 512 << 20, cpu: 60s, slow: :cut }
+  options = http.Options { max_body: max_list_bytes, memory: 512 << 20, cpu: 60s, slow: :cut }
   router.with(options, group => group.read("POST /search", search))
 }
-
-pub type Belongings = List<Item>
-  where 1 <= it.size <= 200 and it.sum(item => item.quantity) <= max_pieces,
-    "must have 1 to 200 items, and at most 1000 pieces in all"
 
 type FitCount = Int where 1 <= it <= 20
 
@@ -90,7 +84,6 @@ fn candidates(vacant: Map<Int, Vacancy>) -> List<Candidate> {
 }
 
 data FitView { unit: Vacancy, layout: List<PlacementView> }
-pub data PlacementView is Json { item: Int, name: Text, x: Int, y: Int, z: Int, size: Dimensions }
 
 spec fn FitView.shows(self, fit: Fit, belongings: [Item]) -> Bool {
   @unit.is_tried_as(fit.unit) and @layout.size == fit.layout.size and every at, shown in @layout {
@@ -105,24 +98,7 @@ fn show_fit(fit: Fit, unit: Vacancy, belongings: [Item]) -> FitView {
   FitView { unit, layout: show_layout(fit.layout, belongings) }
 }
 
-pub fn show_layout(layout: [Placement], belongings: [Item]) -> List<PlacementView> {
-  layout.map(piece => {
-    Block { x, y, z, size } = piece.block
-    PlacementView { item: piece.item, name: belongings[piece.item].name, x, y, z, size }
-  })
-}
-
 data MissView { unit: Vacancy, defeated_by: List<DefeatView> }
-
-pub data DefeatView is Json {
-  item: Int,
-  name: Text,
-  pieces: Int,
-  reason: Reason,
-  opening: NamedOpening?,
-}
-
-pub type Reason = opening | unit_door | unit_size | no_turn | no_room
 
 spec fn MissView.shows(self, miss: Miss, belongings: [Item]) -> Bool {
   @unit.is_tried_as(miss.unit)
@@ -135,36 +111,6 @@ spec fn MissView.shows(self, miss: Miss, belongings: [Item]) -> Bool {
     }
 }
 
-spec fn DefeatView.blames(self, obstacle: Obstacle, way: [NamedOpening]) -> Bool {
-  match (@reason, @opening) {
-    (:opening, some(named)) =>
-      obstacle is :opening(at) and at < way.size and identical(way[at], named)
-    (:unit_door, none) => obstacle is :unit_door
-    (:unit_size, none) => obstacle is :unit_size
-    (:no_turn, none) => obstacle is :no_turn
-    (:no_room, none) => obstacle is :no_room
-    else => false
-  }
-}
-
-table reason_for(obstacle: Obstacle) -> Reason {
-  :opening(_) => :opening
-  :unit_door  => :unit_door
-  :unit_size  => :unit_size
-  :no_turn    => :no_turn
-  :no_room    => :no_room
-}
-
 fn show_miss(miss: Miss, unit: Vacancy, belongings: [Item]) -> MissView {
   MissView { unit, defeated_by: show_defeats(miss.defeats, unit, belongings) }
-}
-
-pub fn show_defeats(defeats: [Defeat], unit: Vacancy, belongings: [Item]) -> List<DefeatView> {
-  defeats.map(defeat => DefeatView {
-    item: defeat.item,
-    name: belongings[defeat.item].name,
-    pieces: defeat.pieces,
-    reason: reason_for(defeat.obstacle),
-    opening: if defeat.obstacle is :opening(at) { unit.way[at] } else { none },
-  })
 }

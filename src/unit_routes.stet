@@ -11,10 +11,11 @@ import server/row_ids { Id }
 import server/verbs { Verbs }
 import ./access { Facilities, Openings, Units }
 import ./callers { Manager }
-import ./facility_routes
+import ./facilities
 import ./items { Dimensions, Inches }
 import ./names { Name }
 import ./openings { Door }
+import ./prices { Cents }
 import ./protection
 import ./quotas
 
@@ -26,7 +27,6 @@ pub fn add_routes(edit router: http.Router<Text>) {
   router.change("DELETE /units/:id", delete_unit)
 }
 
-pub type Cents = Int where 0 <= it <= 100_000_000
 type Way = List<Id<Openings>> where it.size <= 20
 
 // `way` has no default, since a unit whose way was forgotten would seem to be open to the street.
@@ -84,7 +84,7 @@ fn list_units(
   id: Id<Facilities>,
   paging: owned.Wanted<100>,
 ) -> Page<Unit> {
-  facility = facility_routes.find(edit tx, manager, id)
+  facility = facilities.find(edit tx, manager, id)
   rows = rows_of(manager).where("facility_id = {facility.id}")
   page = tx.page<UnitRow>(rows, "id", paging.page())
   Page { items: page.items.map(UnitRow.unit), next: page.next }

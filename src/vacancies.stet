@@ -3,11 +3,10 @@ import error
 import json { Json }
 import sql { Row }
 import server/db { Tx }
-import ./access { VacantUnit }
-import ./directory_routes
-import ./facility_routes { Facility }
+import ./access { OpeningRow, VacantUnit }
+import ./facilities { Facility }
 import ./items { Dimensions }
-import ./opening_routes { NamedOpening, OpeningRow }
+import ./named_openings { NamedOpening }
 import ./openings { Door }
 import ./quotas
 import ./shortlist { Candidate }
@@ -78,7 +77,7 @@ pub fn Rows.joined(self) -> Map<Int, Vacancy> {
 }
 
 pub fn find(edit tx: Tx, city: Str?, facility_id: Int?) -> Rows {
-  var area = directory_routes.facilities_in(city)
+  var area = facilities.in_city(city)
   if facility_id is some(id) { area = area.where("id = {id}") }
   in_area = access.vacant_units().where("facility_id in (select facility.id from {area} facility)")
   read_rows(edit tx, in_area)
@@ -124,5 +123,5 @@ fn facilities_by_id(edit tx: Tx, ids: Set<Int>) -> Map<Int, Facility> {
 
 fn openings_by_id(edit tx: Tx, ids: Set<Int>) -> Map<Int, NamedOpening> {
   rows = tx.all<OpeningRow>("select * from {access.public_openings()} where id = any({ids})")
-  Map.of(rows, opening => (opening.id.value, opening.named()))
+  Map.of(rows, opening => (opening.id.value, NamedOpening(opening)))
 }

@@ -14,7 +14,7 @@ os.environ.update(PROGRAM="tmp/main", PORT="8089", URL="http://127.0.0.1:8089")
 from server import cpu_seconds, run, send, sql
 from widest import CRATES, add_city
 
-LIMIT = 0.75  # seconds, as in src/search_limits.stet
+LIMIT = 0.75  # seconds, as in src/time_limits.stet
 customers = itertools.count(1)
 
 

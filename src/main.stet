@@ -19,6 +19,7 @@ import ./opening_routes
 import ./refusals
 import ./search_routes
 import ./sign_in
+import ./time_limits
 import ./unit_routes
 
 fn add_routes(edit router: http.Router<Text>) {
@@ -43,9 +44,11 @@ pub fn main() {
     fail config.invalid("ADMIN_TOKEN", "it's under 16 bytes, so it could be guessed")
   }
 
-  // The time limit is for the largest search. It's set here because a route's own would turn off
-  // that route's `slow`.
-  http_config = http.Config { max_body: 65_536, time_limit: 2m, staff_role: Int(Role.admin) }
+  http_config = http.Config {
+    max_body: 65_536,
+    time_limit: time_limits.request_time,
+    staff_role: Int(Role.admin),
+  }
 
   // Check the settings first, since a migration can't be undone.
   http_config.validate(host)

@@ -8,14 +8,19 @@ import ./layouts { Placement }
 import ./names { Name }
 import ./search_limits { Searches }
 import ./shortlist { Candidate, Fit, Miss, have_own_ids }
+import ./time_limits
 import ./trials { Defeat }
 import ./vacancies { Vacancy }
 import ./views { DefeatView, PlacementView, show_defeats, show_layout }
 
 pub fn add_routes(edit router: http.Router<Text>) {
-  // The largest search computes for seconds. No known one reaches this `cpu`, since it's
-  // `search_limits.compute` that has the limit at which a search gives way to others.
-  options = http.Options { max_body: max_list_bytes, memory: 512 << 20, cpu: 60s, slow: :cut }
+  options = http.Options {
+    max_body: max_list_bytes,
+    memory: 512 << 20,
+    cpu: time_limits.search_cpu,
+    slow: :cut,
+  }
+
   router.with(options, group => group.read("POST /search", search))
 }
 
@@ -44,7 +49,7 @@ fn Search.answer(self, request: http.Request) -> http.Response {
 
   // Only what's in `compute` leaves the core to others, so that includes joining the rows and
   // writing the reply.
-  http.json(200, search_limits.compute(request, () => json.encode(@results(rows.joined()))))
+  http.json(200, time_limits.compute(request, () => json.encode(@results(rows.joined()))))
 }
 
 // This shows what `choose` returns for all of the vacant units, so its claims hold of the reply.

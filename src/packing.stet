@@ -62,10 +62,10 @@ pub fn pack(items: [Item], room: Dimensions, door: Door) -> Packing {
   claim if fits_in_single_file(items, room, door) { result.is_complete() }
 
   var best = Packing { placements: [], left_over: quantities(items) }
-  alike = like_lines(items)
+  lines = group_like_lines(items)
   for order in Order.all {
     for stance in Stance.all {
-      packing = pack_once(items, alike, room, door, order, stance)
+      packing = pack_once(items, lines, room, door, order, stance)
       if packing.is_complete() { return packing }
       if packing.pieces_left() < best.pieces_left() { best = packing }
     }
@@ -76,20 +76,22 @@ pub fn pack(items: [Item], room: Dimensions, door: Door) -> Packing {
 
 fn quantities(items: [Item]) -> List<PieceCount> { items.map(item => PieceCount(item.quantity)) }
 
-// Lines that differ only in name and quantity are packed as if they were one. So each is placed
-// along with the `first` of its kind, and plans for the `later_pieces` on the lines after it.
-data LikeLines { first: Size, later_pieces: PieceTotal }
+// Lines that differ only in name and quantity are a group, which is packed as if it were one line.
+// So a line is placed along with its group's `first`, and plans for the `later_pieces` on the
+// group's lines after it.
+data LineInGroup { first: Size, later_pieces: PieceTotal }
 
-fn like_lines(items: [Item]) -> List<LikeLines> {
+// The result has an entry for each line of the list.
+fn group_like_lines(items: [Item]) -> List<LineInGroup> {
   claim result.size == items.size
 
-  var first_of = Map<(Dimensions, Bool, Strength), Size>(), lines = List<LikeLines>()
+  var first_of = Map<(Dimensions, Bool, Strength), Size>(), lines = List<LineInGroup>()
   for at, item in items {
     invariant every _, first in first_of { first < at }
     invariant every line in lines { line.first < at }
 
     first = first_of.get_or_insert((item.size, item.upright, item.strength), at)
-    lines.push(LikeLines { first, later_pieces: 0 })
+    lines.push(LineInGroup { first, later_pieces: 0 })
   }
 
   var pieces = List.filled(items.size, 0)
@@ -103,18 +105,18 @@ fn like_lines(items: [Item]) -> List<LikeLines> {
 
 fn pack_once(
   items: [Item],
-  alike: [LikeLines],
+  lines: [LineInGroup],
   room: Dimensions,
   door: Door,
   order: Order,
   stance: Stance,
 ) -> Packing {
-  proved require alike.size == items.size
+  proved require lines.size == items.size
   claim result.accounts_for(items, room, door)
   claim if fits_in_single_file(items, room, door) { result.is_complete() }
 
   var loading = Loading(room, door), left_over = quantities(items)
-  in_order = order.arrange(items, alike)
+  in_order = order.arrange(items, lines)
   spec depths = in_order.map(item => file_depth(items[item], room))
   for done, item in in_order {
     invariant every later in in_order[done..] { left_over[later] == items[later].quantity }
@@ -123,7 +125,7 @@ fn pack_once(
         and every earlier in in_order[..done] { left_over[earlier] == 0 }
     }
 
-    left_over[item] = load_item(edit loading, items, item, alike[item].later_pieces, stance)
+    left_over[item] = load_item(edit loading, items, item, lines[item].later_pieces, stance)
   }
 
   Packing { placements: loading.placements, left_over }
@@ -193,14 +195,14 @@ spec fn can_go(item: Item, space: Dimensions, room: Dimensions, door: Door) -> B
 }
 
 // Returns the items' positions in the list.
-fn Order.arrange(self, items: [Item], alike: [LikeLines]) -> List<Size> {
-  proved require alike.size == items.size
+fn Order.arrange(self, items: [Item], lines: [LineInGroup]) -> List<Size> {
+  proved require lines.size == items.size
   claim is_permutation(result, range_list(0, items.size))
 
   List.filled_by(items.size, at => Size(at)).sorted_by(at => {
     item = items[at]
     waits = self is :sturdy_first and item.strength is :fragile
-    (waits, -item.size.width * item.size.depth * item.size.height, alike[at].first)
+    (waits, -item.size.width * item.size.depth * item.size.height, lines[at].first)
   })
 }
 
@@ -220,26 +222,33 @@ fn Stance.choose(
   fitting.min_by(turned => @cost(item, turned, space, pieces))
 }
 
+// What's wrong with an orientation, from what matters most to what matters least. A stance leaves
+// out the parts that it doesn't care about.
+data Cost {
+  is_laid_down: Bool = false,
+  overflow: Int = 0,
+  floor: Int,
+  side: Int,  // the width or the depth, whichever the stance keeps small
+}
+
+Cost is Ordered
+
 // Every stance tries to save floor. They differ over whether rows should be deep or shallow, over
 // whether to plan for the rest of the `pieces` like it, and over whether to keep its top as its
 // top.
-fn Stance.cost(
-  self,
-  item: Item,
-  turned: Dimensions,
-  space: Dimensions,
-  pieces: Int,
-) -> (Bool, Int, Int, Int) {
+fn Stance.cost(self, item: Item, turned: Dimensions, space: Dimensions, pieces: Int) -> Cost {
   floor = turned.width * turned.depth
   match self {
-    :most_pieces => (false, overflow(turned, space, pieces), floor, turned.depth)
-    :narrow => (false, 0, floor, turned.width)
-    :shallow => (false, 0, floor, turned.depth)
+    :most_pieces => Cost { overflow: overflow(turned, space, pieces), floor, side: turned.depth }
+    :narrow => Cost { floor, side: turned.width }
+    :shallow => Cost { floor, side: turned.depth }
 
     // This is narrow, since an upright piece that goes on top may only be able to face end first.
-    :standing => {
-      is_laid_down = turned.height != item.size.height
-      (is_laid_down, overflow(turned, space, pieces), floor, turned.width)
+    :standing => Cost {
+      is_laid_down: turned.height != item.size.height,
+      overflow: overflow(turned, space, pieces),
+      floor,
+      side: turned.width,
     }
   }
 }

@@ -20,8 +20,8 @@ customers = itertools.count(1)
 
 def search(lines):
     body = {"items": CRATES[:lines], "city": "few"}
-    status, reply = send("POST", "/search", body, customer=next(customers))
-    assert status == 200, (lines, status, reply)
+    reply = send("POST", "/search", body, customer=next(customers))
+    assert reply.status == 200, (lines, reply)
 
 
 def search_every_length():

@@ -12,7 +12,7 @@ from concurrent.futures import ThreadPoolExecutor
 sys.path.append("test")
 os.environ.update(PROGRAM="tmp/main", PORT="8089", URL="http://127.0.0.1:8089")
 
-from server import TOMORROW, post, run, send, size, sql
+from server import TOMORROW, run, send, size, sql
 
 UNITS = 5000
 SLOWEST_NAME = "a" + "\N{LINE SEPARATOR}" * 99
@@ -26,16 +26,16 @@ def door(width):
 
 def hold_every_unit():
     """Returns the first hold's token."""
-    post("/facilities", {"name": "Dock Street", "address": "1 Dock St", "city": "Tulsa"})
-    post("/facilities/1/openings", door(48))
+    send("POST", "/facilities", {"name": "Dock Street", "address": "1 Dock St", "city": "Tulsa"}).expect(201)
+    send("POST", "/facilities/1/openings", door(48)).expect(201)
     sql(f"""
         insert into unit (facility_id, label, width, depth, height, door_width, door_height,
           monthly_cents, vacant)
         select 1, n::text, 60, 120, 96, 48, 84, 1, true from generate_series(1, {UNITS}) n;
         insert into way_step (facility_id, unit_id, position, opening_id)
         select 1, id, 0, 1 from unit""")
-    token = post("/holds", {"unit_id": 1, "items": ITEMS, "monthly_cents": 1, "until": TOMORROW,
-                            "name": "Cy", "contact": "555-0100"})["token"]
+    token = send("POST", "/holds", {"unit_id": 1, "items": ITEMS, "monthly_cents": 1, "until": TOMORROW,
+                            "name": "Cy", "contact": "555-0100"}).expect(201)["token"]
     sql(f"""
         insert into hold (facility_id, unit_id, token_hash, address, status,
           monthly_cents, name, contact, until, items, layout)
@@ -49,17 +49,16 @@ def correct_the_door(widths, path, body, token):
 
     def once_a_second():
         while not is_done.wait(1):
-            status, reply = send("PUT", path, body, token=token)
-            assert status == 200, reply
+            send("PUT", path, body, token=token).expect(200)
 
     with ThreadPoolExecutor(1) as pool:
         customer = pool.submit(once_a_second)
         try:
             for width in widths:
                 started = time.monotonic()
-                status, reply = send("PUT", "/openings/1", door(width))
+                reply = send("PUT", "/openings/1", door(width))
                 print(f"beside {path}, the door took {time.monotonic() - started:.1f} s")
-                assert status == 200 and reply["width"] == width, reply
+                assert reply.expect(200)["width"] == width, reply
         finally:
             is_done.set()
         customer.result()
@@ -69,8 +68,8 @@ def main():
     token = hold_every_unit()
     correct_the_door([49, 50, 51], "/hold/until", {"until": TOMORROW}, token)
     correct_the_door([52, 53, 2], "/hold/items", {"items": ITEMS}, token)
-    status, refusal = send("PUT", "/openings/1", door(1))
-    assert status == 409 and refusal["code"] == "unit_held", status
+    refusal = send("PUT", "/openings/1", door(1)).expect(409)
+    assert refusal["code"] == "unit_held", refusal["code"]
     assert refusal["hold_ids"] == list(range(1, UNITS + 1))
 
 

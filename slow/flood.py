@@ -8,28 +8,19 @@ import os
 import sys
 import time
 from concurrent.futures import ThreadPoolExecutor
-from urllib.error import HTTPError
 
 sys.path.append("test")
 os.environ.update(PROGRAM="tmp/main", PORT="8089", URL="http://127.0.0.1:8089")
 
 from hardest import add_facility, rods
-from server import post, run
+from server import run, send
 
 SEARCH = {"items": rods()}
 
 
-def status_for_flood():
-    try:
-        post("/search", SEARCH, customer=2)
-        return 200
-    except HTTPError as refusal:
-        return refusal.code
-
-
 def seconds_for_search():
     started = time.monotonic()
-    post("/search", SEARCH)
+    send("POST", "/search", SEARCH).expect(200)
     return time.monotonic() - started
 
 
@@ -37,13 +28,13 @@ def main():
     add_facility("rods", 5000, 1800, 1700, 25)
     alone = seconds_for_search()
     with ThreadPoolExecutor(60) as pool:
-        flood = [pool.submit(status_for_flood) for _ in range(60)]
+        flood = [pool.submit(send, "POST", "/search", SEARCH, customer=2) for _ in range(60)]
         time.sleep(1)
         beside = seconds_for_search()
 
     print(f"a search took {alone:.0f} s alone, and {beside:.0f} s beside the flood")
     assert beside < 3 * alone
-    assert {sent.result() for sent in flood} == {200, 429}
+    assert {sent.result().status for sent in flood} == {200, 429}
 
 
 run(main)

@@ -8,7 +8,7 @@ import random
 import time
 from concurrent.futures import ThreadPoolExecutor
 
-from server import post, run, size, sql
+from server import run, send, size, sql
 
 BOX = {"name": "box", "size": size(9, 9, 9), "upright": False, "strength": "fragile"}
 draw = random.Random(1).randint
@@ -29,7 +29,7 @@ def rods():
 
 
 def add_facility(name, units, width, depth, height):
-    facility = post("/facilities", {"name": name, "address": name, "city": name})["id"]
+    facility = send("POST", "/facilities", {"name": name, "address": name, "city": name}).expect(201)["id"]
     sql(f"""
         insert into unit (facility_id, label, width, depth, height, door_width, door_height,
           monthly_cents, vacant)
@@ -41,12 +41,13 @@ def add_facility(name, units, width, depth, height):
 def search_beside_others(name, units, items):
     started = time.monotonic()
     with ThreadPoolExecutor(1) as pool:
-        hard = pool.submit(post, "/search", {"items": items, "city": name})
+        hard = pool.submit(send, "POST", "/search", {"items": items, "city": name})
         time.sleep(0.2)
-        assert len(post("/search", {"items": [BOX], "city": name})["fits"]) == 3
-        post("/managers", {"name": name})
+        easy = send("POST", "/search", {"items": [BOX], "city": name}).expect(200)
+        assert len(easy["fits"]) == 3
+        send("POST", "/managers", {"name": name}).expect(201)
         assert not hard.done(), "the other callers had to wait for it"
-        found = hard.result()
+        found = hard.result().expect(200)
 
     print(f"the search for {name} over {units} units took {time.monotonic() - started:.1f} s")
     assert found["fits"] == [] and found["miss_count"] == units, found["miss_count"]

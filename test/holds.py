@@ -4,7 +4,7 @@ import time
 from concurrent.futures import ThreadPoolExecutor
 
 from hardest import BOX, rods
-from server import TOMORROW, post, run, send, size, sql
+from server import TOMORROW, run, send, size, sql
 
 UNITS, WAY, CROWD = 5000, 20, 100
 LONGEST_NAME = "\N{PACKAGE}" * 100
@@ -12,12 +12,10 @@ LARGEST_LIST = [{**rod, "name": LONGEST_NAME} for rod in rods()]
 
 
 def timed(status, method, path, body=None, **caller):
-    """`status` is 200 for any success."""
     started = time.monotonic()
-    found, reply = send(method, path, body, **caller)
+    reply = send(method, path, body, **caller)
     print(f"{method} {path} took {time.monotonic() - started:.3f} s")
-    assert found == status, (found, str(reply)[:200])
-    return reply
+    return reply.expect(status)
 
 
 def door(inches):
@@ -30,9 +28,9 @@ def hold(unit, items):
 
 
 def add_facility():
-    post("/facilities", {"name": LONGEST_NAME, "address": LONGEST_NAME, "city": LONGEST_NAME})
+    send("POST", "/facilities", dict.fromkeys(["name", "address", "city"], LONGEST_NAME)).expect(201)
     for _ in range(WAY):
-        post("/facilities/1/openings", door(99))
+        send("POST", "/facilities/1/openings", door(99)).expect(201)
     sql(f"""
         insert into unit (facility_id, label, width, depth, height, door_width, door_height,
           monthly_cents, vacant)
@@ -43,7 +41,7 @@ def add_facility():
 
 def ask_at_once(units):
     def ask(customer, unit):
-        return send("POST", "/holds", hold(unit, [BOX]), customer=customer)[0]
+        return send("POST", "/holds", hold(unit, [BOX]), customer=customer).status
 
     started = time.monotonic()
     with ThreadPoolExecutor(CROWD) as pool:
@@ -58,11 +56,11 @@ def expire_every_hold():
 
 def come_back_at_once():
     def move(customer, token):
-        return send("PUT", "/hold/until", {"until": TOMORROW}, token=token, customer=customer)[0]
+        return send("PUT", "/hold/until", {"until": TOMORROW}, customer, token).status
 
     tokens = []
     for customer in range(2, 2 + CROWD):
-        tokens.append(post("/holds", hold(99, [BOX]), customer)["token"])
+        tokens.append(send("POST", "/holds", hold(99, [BOX]), customer).expect(201)["token"])
         expire_every_hold()
 
     with ThreadPoolExecutor(CROWD) as pool:
@@ -72,15 +70,15 @@ def come_back_at_once():
 
 def serve_a_crowd():
     for_one = ask_at_once([100] * CROWD)
-    assert for_one == [200] + [404] * (CROWD - 1), for_one
+    assert for_one == [201] + [404] * (CROWD - 1), for_one
     for_one_each = ask_at_once(range(101, 101 + CROWD))
-    assert for_one_each == [200] * CROWD, for_one_each
+    assert for_one_each == [201] * CROWD, for_one_each
     come_back_at_once()
     sql("update hold set status = 'cancelled'")
 
 
 def use_the_largest_hold():
-    made = timed(200, "POST", "/holds", hold(1, LARGEST_LIST))
+    made = timed(201, "POST", "/holds", hold(1, LARGEST_LIST))
     token = made.pop("token")
     assert len(made["layout"]) == 1000 and len(made["unit"]["way"]) == WAY
     assert timed(200, "PUT", "/hold/items", {"items": LARGEST_LIST}, token=token) == made
@@ -102,7 +100,7 @@ def use_the_largest_hold():
 
 
 def hold_every_unit():
-    first = post("/holds", hold(1, LARGEST_LIST))["id"]
+    first = send("POST", "/holds", hold(1, LARGEST_LIST)).expect(201)["id"]
     sql(f"""
         insert into hold (facility_id, unit_id, token_hash, address, status,
           monthly_cents, name, contact, until, items, layout)

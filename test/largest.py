@@ -6,7 +6,7 @@ from collections import Counter
 from concurrent.futures import ThreadPoolExecutor
 from itertools import combinations
 
-from server import SIDES, post, run, size, sql
+from server import SIDES, run, send, size, sql
 
 UNITS, FITS, WAY, ITEMS, QUANTITY = 5000, 20, 20, 200, 5
 
@@ -17,16 +17,17 @@ def longest_name(number):
 
 def fill_facility():
     name = longest_name(0)
-    facility = post("/facilities", {"name": name, "address": name, "city": name})["id"]
+    facility = send("POST", "/facilities", {"name": name, "address": name, "city": name}).expect(201)["id"]
     door = {"width": 60, "height": 84}
     elevator = {"kind": "elevator", "name": name, "door": door, "cab": size(96, 96, 96)}
-    way = [post(f"/facilities/{facility}/openings", elevator)["id"] for _ in range(WAY)]
+    way = [send("POST", f"/facilities/{facility}/openings", elevator).expect(201)["id"]
+           for _ in range(WAY)]
 
     def add_large_unit(number):
-        post(f"/facilities/{facility}/units", {
+        send("POST", f"/facilities/{facility}/units", {
             "label": longest_name(number), "size": size(480 + number, 720, 120), "door": door,
             "way": way, "monthly_cents": 100_000 + number, "vacant": True,
-        })
+        }).expect(201)
 
     with ThreadPoolExecutor(8) as pool:
         list(pool.map(add_large_unit, range(FITS)))
@@ -75,7 +76,7 @@ def main():
     fill_facility()
     items = belongings()
     started = time.monotonic()
-    found = post("/search", {"items": items, "max_fits": FITS})
+    found = send("POST", "/search", {"items": items, "max_fits": FITS}).expect(200)
     print(f"the largest search took {time.monotonic() - started:.1f} s")
 
     assert found["miss_count"] == UNITS - FITS, found["miss_count"]
@@ -84,7 +85,8 @@ def main():
         check_layout(fit, items)
 
     # The most memory and the longest reply: every item defeats every unit.
-    found = post("/search", {"items": [{**item, "size": size(99, 99, 99)} for item in items]})
+    too_large = [{**item, "size": size(99, 99, 99)} for item in items]
+    found = send("POST", "/search", {"items": too_large}).expect(200)
     assert found["fits"] == [] and found["miss_count"] == UNITS
     assert [len(miss["defeated_by"]) for miss in found["misses"]] == [ITEMS] * 100
 

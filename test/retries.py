@@ -50,9 +50,9 @@ def ask_until_answered(unit):
     hold = {"unit_id": unit, "items": [BOX], "monthly_cents": unit, "until": TOMORROW,
             "name": "Cy", "contact": "555-0100"}
     for _ in range(TRIES):
-        status, reply = send("POST", "/holds", hold, customer=unit, key=f"the key for {unit}")
-        if status not in (500, 503):
-            return reply.get("code", "made")
+        reply = send("POST", "/holds", hold, customer=unit, key=f"the key for {unit}")
+        if reply.status not in (500, 503):
+            return "made" if reply.status == 201 else reply.json()["code"]
     return "failing"
 
 

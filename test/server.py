@@ -1,9 +1,11 @@
 """Starts the built server for a script, and calls it as the admin."""
+import contextlib
 import json
 import os
 import subprocess
 import time
 import urllib.request
+from typing import NamedTuple
 from urllib.error import HTTPError
 
 TOKEN = "the-admin-token-for-this-script"
@@ -11,7 +13,20 @@ SIDES = ("width", "depth", "height")
 TOMORROW = time.strftime("%Y-%m-%dT%H:%M:%SZ", time.gmtime(time.time() + 86400))
 
 
-def call(path, body=None, customer=1, token=TOKEN, method=None, key=None):
+class Reply(NamedTuple):
+    status: int
+    text: bytes
+
+    def json(self):
+        return json.loads(self.text)
+
+    def expect(self, status):
+        """Returns the reply's JSON, and fails if it has any other status."""
+        assert self.status == status, (self.status, self.text[:200])
+        return self.json()
+
+
+def send(method, path, body=None, customer=1, token=TOKEN, key=None):
     """Each customer has an address of their own, which is given as a proxy would give it."""
     request = urllib.request.Request(
         os.environ["URL"] + path,
@@ -24,28 +39,19 @@ def call(path, body=None, customer=1, token=TOKEN, method=None, key=None):
             **({"idempotency-key": key} if key else {}),
         },
     )
-    with urllib.request.urlopen(request, timeout=120) as reply:
-        return reply.read()
-
-
-def post(path, body, customer=1):
-    return json.loads(call(path, body, customer))
-
-
-def send(method, path, body=None, **caller):
-    """Returns the status, which is 200 for any success, and the reply."""
     try:
-        return 200, json.loads(call(path, body, method=method, **caller))
+        with urllib.request.urlopen(request, timeout=120) as reply:
+            return Reply(reply.status, reply.read())
     except HTTPError as refusal:
-        return refusal.code, json.load(refusal)
+        return Reply(refusal.code, refusal.read())
 
 
 def wait_for_server():
     for _ in range(600):
-        try:
-            return call("/healthz")
-        except OSError:
-            time.sleep(0.1)
+        with contextlib.suppress(OSError):
+            if send("GET", "/healthz").status == 200:
+                return
+        time.sleep(0.1)
     raise AssertionError("the server didn't start")
 
 

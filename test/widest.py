@@ -2,7 +2,7 @@
 """Runs the searches that read the most from the database, alone and several at once."""
 from concurrent.futures import ThreadPoolExecutor
 
-from server import post, run, size, sql
+from server import run, send, size, sql
 
 UNITS, WAY = 5000, 20
 LONGEST_NAME = "repeat('\N{PACKAGE}', 100)"
@@ -32,7 +32,7 @@ def add_city(city, facilities):
 
 
 def search(city, customer):
-    found = post("/search", {"items": CRATES, "city": city}, customer)
+    found = send("POST", "/search", {"items": CRATES, "city": city}, customer).expect(200)
     assert found["fits"] == [] and found["miss_count"] == UNITS, found["miss_count"]
     shown = {opening["id"] for miss in found["misses"] for opening in miss["unit"]["way"]}
     assert len(shown) == 100 * WAY

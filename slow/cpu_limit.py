@@ -1,18 +1,14 @@
 #!/usr/bin/env -S python3 -B
 """Sends the searches that read the most, one at a time, with lists of every length.
 
-Some end just as they reach a search's limit on CPU time. This takes about nine minutes. Run
-it from the project's top, after `stet build`, with an empty database in DATABASE_URL.
+Some end just as they reach a search's limit on CPU time. This takes about nine minutes.
+by_hand.py says how to run it.
 """
 import itertools
-import os
-import sys
 
-sys.path.append("test")
-os.environ.update(PROGRAM="tmp/main", PORT="8089", URL="http://127.0.0.1:8089")
-
+import by_hand
+from fixtures import CRATES, add_city
 from server import cpu_seconds, run, send, sql
-from widest import CRATES, add_city
 
 LIMIT = 0.75  # seconds, as in src/time_limits.stet
 customers = itertools.count(1)

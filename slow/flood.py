@@ -1,18 +1,13 @@
 #!/usr/bin/env -S python3 -B
 """Times the slowest known search while one other address sends a minute's worth of them.
 
-It needs an idle machine with four cores. Run it from the project's top, after `stet build`, with an
-empty database in DATABASE_URL.
+It needs an idle machine with four cores. by_hand.py says how to run it.
 """
-import os
-import sys
 import time
 from concurrent.futures import ThreadPoolExecutor
 
-sys.path.append("test")
-os.environ.update(PROGRAM="tmp/main", PORT="8089", URL="http://127.0.0.1:8089")
-
-from hardest import add_facility, rods
+import by_hand
+from fixtures import UNITS, add_graded_facility, rods
 from server import run, send
 
 SEARCH = {"items": rods()}
@@ -25,7 +20,7 @@ def seconds_for_search():
 
 
 def main():
-    add_facility("rods", 5000, 1800, 1700, 25)
+    add_graded_facility("rods", UNITS, 1800, 1700, 25)
     alone = seconds_for_search()
     with ThreadPoolExecutor(60) as pool:
         flood = [pool.submit(send, "POST", "/search", SEARCH, customer=2) for _ in range(60)]

@@ -1,41 +1,14 @@
 #!/usr/bin/env -S python3 -B
 """Runs the slowest searches that are known, and checks that other callers are served meanwhile.
 
-Thin items leave the most spaces to look through, and a unit that they don't fit is packed in all
-eight ways. The time is in proportion to the number of units.
+A unit that the list doesn't fit is packed in all eight ways. The time is in proportion to the
+number of units.
 """
-import random
 import time
 from concurrent.futures import ThreadPoolExecutor
 
-from server import run, send, size, sql
-
-BOX = {"name": "box", "size": size(9, 9, 9), "upright": False, "strength": "fragile"}
-draw = random.Random(1).randint
-
-
-def thin_item(measures, is_fragile):
-    strength = "fragile" if is_fragile else "bears_weight"
-    return {"name": "thin", "size": measures, "upright": False, "strength": strength, "quantity": 5}
-
-
-def boards():
-    return [thin_item(size(1, draw(60, 84), draw(60, 190)), n % 2) for n in range(200)]
-
-
-def rods():
-    return [thin_item(size(draw(1, 19), draw(1, 16), draw(150, 1600)), n % 10 == 0)
-            for n in range(200)]
-
-
-def add_facility(name, units, width, depth, height):
-    facility = send("POST", "/facilities", {"name": name, "address": name, "city": name}).expect(201)["id"]
-    sql(f"""
-        insert into unit (facility_id, label, width, depth, height, door_width, door_height,
-          monthly_cents, vacant)
-        select {facility}, n::text, {width} + n % 70, {depth} + n / 70, {height}, {width}, {height},
-          n, true
-        from generate_series(1, {units}) n""")
+from fixtures import BOX, UNITS, add_graded_facility, boards, rods
+from server import run, send
 
 
 def search_beside_others(name, units, items):
@@ -56,13 +29,12 @@ def search_beside_others(name, units, items):
 
 
 def main():
-    add_facility("boards", 5000, 200, 200, 96)
-    search_beside_others("boards", 5000, boards())
+    add_graded_facility("boards", UNITS, 200, 200, 96)
+    search_beside_others("boards", UNITS, boards())
 
     # Scripts get a development build, which would take most of a minute over 5,000 of these.
-    add_facility("rods", 1000, 1800, 1700, 25)
+    add_graded_facility("rods", 1000, 1800, 1700, 25)
     search_beside_others("rods", 1000, rods())
 
 
-if __name__ == "__main__":
-    run(main)
+run(main)

@@ -3,11 +3,11 @@
 import time
 from concurrent.futures import ThreadPoolExecutor
 
-from hardest import BOX, rods
-from server import TOMORROW, run, send, size, sql
+from fixtures import (BOX, LONGEST_NAME, TOMORROW, UNITS, WAY, add_facility, add_opening, add_units,
+                      door, hold, hold_every_unit, rods, size)
+from server import run, send, sql
 
-UNITS, WAY, CROWD = 5000, 20, 100
-LONGEST_NAME = "\N{PACKAGE}" * 100
+CROWD = 100
 LARGEST_LIST = [{**rod, "name": LONGEST_NAME} for rod in rods()]
 
 
@@ -18,30 +18,19 @@ def timed(status, method, path, body=None, **caller):
     return reply.expect(status)
 
 
-def door(inches):
-    return {"kind": "door", "name": LONGEST_NAME, "width": inches, "height": inches}
+def long_named_hold(unit, items):
+    return hold(unit, items, name=LONGEST_NAME, contact=LONGEST_NAME)
 
 
-def hold(unit, items):
-    return {"unit_id": unit, "items": items, "monthly_cents": 1, "until": TOMORROW,
-            "name": LONGEST_NAME, "contact": LONGEST_NAME}
-
-
-def add_facility():
-    send("POST", "/facilities", dict.fromkeys(["name", "address", "city"], LONGEST_NAME)).expect(201)
-    for _ in range(WAY):
-        send("POST", "/facilities/1/openings", door(99)).expect(201)
-    sql(f"""
-        insert into unit (facility_id, label, width, depth, height, door_width, door_height,
-          monthly_cents, vacant)
-        select 1, n::text, 2400, 2400, 25, 99, 25, 1, true from generate_series(1, {UNITS}) n;
-        insert into way_step (facility_id, unit_id, position, opening_id)
-        select 1, unit.id, opening.id, opening.id from unit, opening""")
+def fill_facility():
+    facility = add_facility(LONGEST_NAME)
+    way = [add_opening(facility, door(99, 99, LONGEST_NAME)) for _ in range(WAY)]
+    add_units([facility], UNITS, (2400, 2400, 25), (99, 25), way, monthly_cents=1)
 
 
 def ask_at_once(units):
     def ask(customer, unit):
-        return send("POST", "/holds", hold(unit, [BOX]), customer=customer).status
+        return send("POST", "/holds", long_named_hold(unit, [BOX]), customer=customer).status
 
     started = time.monotonic()
     with ThreadPoolExecutor(CROWD) as pool:
@@ -60,7 +49,8 @@ def come_back_at_once():
 
     tokens = []
     for customer in range(2, 2 + CROWD):
-        tokens.append(send("POST", "/holds", hold(99, [BOX]), customer).expect(201)["token"])
+        made = send("POST", "/holds", long_named_hold(99, [BOX]), customer).expect(201)
+        tokens.append(made["token"])
         expire_every_hold()
 
     with ThreadPoolExecutor(CROWD) as pool:
@@ -78,7 +68,7 @@ def serve_a_crowd():
 
 
 def use_the_largest_hold():
-    made = timed(201, "POST", "/holds", hold(1, LARGEST_LIST))
+    made = timed(201, "POST", "/holds", long_named_hold(1, LARGEST_LIST))
     token = made.pop("token")
     assert len(made["layout"]) == 1000 and len(made["unit"]["way"]) == WAY
     assert timed(200, "PUT", "/hold/items", {"items": LARGEST_LIST}, token=token) == made
@@ -95,33 +85,28 @@ def use_the_largest_hold():
     assert timed(409, "DELETE", "/units/1")["hold_ids"] == [made["id"]]
     assert timed(200, "POST", "/hold/cancel", token=token)["layout"] == made["layout"]
     timed(200, "PATCH", "/units/1", too_small)
-    assert timed(409, "POST", "/holds", hold(1, LARGEST_LIST))["code"] == "does_not_fit"
+    refused = timed(409, "POST", "/holds", long_named_hold(1, LARGEST_LIST))
+    assert refused["code"] == "does_not_fit"
     timed(200, "PATCH", "/units/1", {"size": size(2400, 2400, 25)})
 
 
-def hold_every_unit():
-    first = send("POST", "/holds", hold(1, LARGEST_LIST)).expect(201)["id"]
-    sql(f"""
-        insert into hold (facility_id, unit_id, token_hash, address, status,
-          monthly_cents, name, contact, until, items, layout)
-        select 1, n, int8send(n), n, status, monthly_cents, name, contact, until, items, layout
-        from hold, generate_series(2, {UNITS}) n where id = {first}""")
-
+def manage_a_facility_of_largest_holds():
+    first = hold_every_unit(long_named_hold(1, LARGEST_LIST))["id"]
     assert timed(200, "POST", "/search", {"items": [BOX]})["fits"] == []
     assert all("hold_id" in unit for unit in timed(200, "GET", "/facilities/1/units")["items"])
     assert len(timed(200, "GET", "/facilities/1/holds")["items"]) == 100
-    refused = timed(409, "PUT", "/openings/1", door(15))
+    refused = timed(409, "PUT", "/openings/1", door(15, 15, LONGEST_NAME))
     assert refused["hold_ids"] == list(range(first, first + UNITS))
     assert timed(200, "POST", f"/holds/{first}/move_in")["status"] == "moved_in"
     expire_every_hold()
-    timed(200, "PUT", "/openings/1", door(15))
+    timed(200, "PUT", "/openings/1", door(15, 15, LONGEST_NAME))
 
 
 def main():
-    add_facility()
+    fill_facility()
     serve_a_crowd()
     use_the_largest_hold()
-    hold_every_unit()
+    manage_a_facility_of_largest_holds()
 
 
 run(main)

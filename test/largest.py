@@ -6,9 +6,10 @@ from collections import Counter
 from concurrent.futures import ThreadPoolExecutor
 from itertools import combinations
 
-from server import SIDES, run, send, size, sql
+from fixtures import SIDES, UNITS, WAY, add_facility, add_opening, add_units, size
+from server import run, send
 
-UNITS, FITS, WAY, ITEMS, QUANTITY = 5000, 20, 20, 200, 5
+FITS, ITEMS, QUANTITY = 20, 200, 5
 
 
 def longest_name(number):
@@ -17,11 +18,10 @@ def longest_name(number):
 
 def fill_facility():
     name = longest_name(0)
-    facility = send("POST", "/facilities", {"name": name, "address": name, "city": name}).expect(201)["id"]
+    facility = add_facility(name)
     door = {"width": 60, "height": 84}
     elevator = {"kind": "elevator", "name": name, "door": door, "cab": size(96, 96, 96)}
-    way = [send("POST", f"/facilities/{facility}/openings", elevator).expect(201)["id"]
-           for _ in range(WAY)]
+    way = [add_opening(facility, elevator) for _ in range(WAY)]
 
     def add_large_unit(number):
         send("POST", f"/facilities/{facility}/units", {
@@ -33,14 +33,7 @@ def fill_facility():
         list(pool.map(add_large_unit, range(FITS)))
 
     # Each of these is cheaper, has a size of its own, and takes most of the list.
-    sql(f"""
-        with added as (
-          insert into unit (facility_id, label, width, depth, height, door_width, door_height,
-            monthly_cents, vacant)
-          select {facility}, n::text, 260 + n % 70, 260 + n / 70, 96, 60, 84, n, true
-          from generate_series(1, {UNITS - FITS}) n returning id)
-        insert into way_step (facility_id, unit_id, position, opening_id)
-        select {facility}, added.id, opening.id, opening.id from added, opening""")
+    add_units([facility], UNITS - FITS, ("260 + n % 70", "260 + n / 70", 96), (60, 84), way)
 
 
 def belongings():

@@ -8,8 +8,8 @@ import threading
 from concurrent.futures import ThreadPoolExecutor
 from urllib.parse import urlsplit
 
-from hardest import BOX, add_facility
-from server import TOMORROW, run, send, sql
+from fixtures import BOX, add_graded_facility, hold
+from server import run, send, sql
 
 UNITS, TRIES = 300, 30
 DATABASE = urlsplit(os.environ["DATABASE_URL"])
@@ -47,17 +47,16 @@ def start_relay():
 
 
 def ask_until_answered(unit):
-    hold = {"unit_id": unit, "items": [BOX], "monthly_cents": unit, "until": TOMORROW,
-            "name": "Cy", "contact": "555-0100"}
+    body = hold(unit, [BOX], monthly_cents=unit)
     for _ in range(TRIES):
-        reply = send("POST", "/holds", hold, customer=unit, key=f"the key for {unit}")
+        reply = send("POST", "/holds", body, customer=unit, key=f"the key for {unit}")
         if reply.status not in (500, 503):
             return "made" if reply.status == 201 else reply.json()["code"]
     return "failing"
 
 
 def main():
-    add_facility("Tulsa", UNITS, 60, 120, 96)
+    add_graded_facility("Tulsa", UNITS, 60, 120, 96)
     units = range(1, UNITS + 1)
     is_failing.set()
     with ThreadPoolExecutor(16) as pool:

@@ -9,8 +9,6 @@ from typing import NamedTuple
 from urllib.error import HTTPError
 
 TOKEN = "the-admin-token-for-this-script"
-SIDES = ("width", "depth", "height")
-TOMORROW = time.strftime("%Y-%m-%dT%H:%M:%SZ", time.gmtime(time.time() + 86400))
 
 
 class Reply(NamedTuple):
@@ -53,10 +51,6 @@ def wait_for_server():
                 return
         time.sleep(0.1)
     raise AssertionError("the server didn't start")
-
-
-def size(*inches):
-    return dict(zip(SIDES, inches))
 
 
 def sql(statements):

@@ -1,6 +1,6 @@
 // A customer changes the date on which their hold ends.
 import keys
-import server/scenarios { Reply, TestClient, kill, move_clock, start, wait }
+import server/scenarios { Reply, kill, move_clock, start, wait }
 import ./hold_scenes {
   Ask, customer_of, date_in, expired_hold, hold, move, offered, unit_a, unit_b, with_two_units,
 }

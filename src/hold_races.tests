@@ -1,7 +1,7 @@
 // Requests that are sent at once, each tried in many orders.
 import keys
 import tasks
-import server/scenarios { Call, TestClient, move_clock, set_peer, wait }
+import server/scenarios { Call, move_clock, set_peer, wait }
 import ./hold_scenes {
   Ask, customer_of, expired_hold, hold, move_at_last_moment, moving, unit_a, unit_b, with_two_units,
 }

@@ -136,12 +136,12 @@ test "a search during a change never sees half of it" {
 test "a list has to be measured, marked and within the limits" {
   with_server(() => {
     expect ask([]).status() == 400
-    expect ask([sofa.replace("84", "0")]).status() == 400
-    expect ask([sofa.replace("84", "83.5")]).status() == 400
+    expect ask([sofa.replace(`"width":84`, `"width":0`)]).status() == 400
+    expect ask([sofa.replace(`"width":84`, `"width":83.5`)]).status() == 400
     expect ask([sofa.replace(`"upright":true,`, "")]).status() == 400
     expect ask([sofa.replace(`,"strength":"fragile"`, "")]).status() == 400
-    expect ask([boxes.replace(":2\}", ":1000\}")]).status() == 200
-    expect ask([boxes.replace(":2\}", ":1000\}"), sofa]).status() == 400
+    expect ask([boxes.replace(`"quantity":2`, `"quantity":1000`)]).status() == 200
+    expect ask([boxes.replace(`"quantity":2`, `"quantity":1000`), sofa]).status() == 400
     expect ask(List.filled(200, sofa)).status() == 200
     expect ask(List.filled(201, sofa)).status() == 400
   })

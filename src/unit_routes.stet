@@ -12,7 +12,7 @@ import server/verbs { Verbs }
 import ./access { Facilities, Openings, Units }
 import ./callers { Manager }
 import ./facilities
-import ./items { Dimensions, Inches }
+import ./items { Dimensions }
 import ./names { Name }
 import ./openings { Door }
 import ./prices { Cents }

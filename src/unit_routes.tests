@@ -41,7 +41,8 @@ test "a patch changes only what it names, and can't leave a door larger than its
     }
 
     expect ann.patch("/units/1", `{"size":{"depth":121},"way":[2]}`).status() == 200
-    expect ann.get("/units/1").body == before.replace("120", "121").replace("[1,2]", "[2]")
+    expect ann.get("/units/1").body
+      == before.replace(`"depth":120`, `"depth":121`).replace("[1,2]", "[2]")
   })
 }
 
